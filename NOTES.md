@@ -1,0 +1,24 @@
+# Notes
+
+## Open questions
+- **Is the allowance for each new assignment, or in total?** In total, which is the safer reading:
+  it's measured from the times first planned for a party, so many small delays can't add up past it.
+  It covers both the pickup and the arrival.
+- **Does a wheelchair take more room?** The spec only gives it more time, so its user counts as one
+  person. The extra time applies to getting off as well as on.
+- **Should a party that's larger than a car be split?** It's refused, since a reply names one car.
+- **Should a time far in the future be believed?** It is, since a recording may have long gaps. So
+  one wrong time moves the clock for good, and the later requests show very long waits.
+- **Should answers survive a restart?** They don't. One run of the server is one trial of one set of
+  settings.
+
+## Rules that must always hold
+1. No car is ever planned to carry more people than it holds.
+2. However many people ask after me, I'm picked up and dropped off no later than first planned, plus
+   the allowance.
+3. If my keypad sends my request again, I get the same answer, and nobody is added to any car.
+4. Once I'm given a car, that car picks me up and then drops me off. The wait that I'm told is the
+   one in its plan.
+5. A plan can really be run: it leaves time for travel, doors, boarding and wheelchairs, and puts
+   nothing new in the past.
+6. I'm never carried away from my destination.
