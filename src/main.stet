@@ -1,0 +1,78 @@
+// lobby serve --listen HOST:PORT [settings]
+//
+// A UDP server that answers each keypad's request with a car's letter and the expected wait.
+import cli
+import io
+import net
+import serving
+import shared_state
+import tasks
+import ./dispatcher { Shared }
+import ./protocol { Command }
+import ./tower { Tower }
+
+const max_datagram_size = 512
+
+// Assigns elevators to the parties that ask at a tower's keypads.
+data Options {
+  listen: net.Address,  // where the keypads send their datagrams
+  action: Action,
+}
+
+Options is cli.Cli { action as "COMMAND" }
+
+type Action =
+  | serve(Tower)  // answer requests, with these settings
+
+data Datagram { sender: net.Peer, bytes: List<u8> }
+
+fn next_datagram(socket: net.Socket) -> tasks.Next<Datagram> {
+  var bytes = List<u8>()
+  match Udp.receive(socket, edit bytes, max_datagram_size) {
+    :ok(_, sender) => :ok(Datagram { sender, bytes })
+    :refused | :timed_out => :not_yet
+    :closed | :canceled | :malformed => :done
+  }
+}
+
+fn run_command(command: Command) -> Text {
+  match command {
+    :ride(id, request) => {
+      answer = shared_state.change(Shared, (state, _) => state.answer(id, request))
+      protocol.answer_text(id, answer)
+    }
+    :malformed(id) => protocol.refusal_text(id, "malformed")
+  }
+}
+
+fn handle_datagram(socket: net.Socket, datagram: Datagram) {
+  command = protocol.parse(datagram.bytes) else return
+
+  // If the reply is lost, here or on the way, the keypad asks again.
+  _ = Udp.reply(socket, datagram.sender, run_command(command))
+}
+
+// Returns true if it was told to stop, and false if the socket failed.
+fn serve(socket: net.Socket) -> Bool {
+  // One at a time, so that a recording that's sent in the same order gets the same answers.
+  tasks.workers<Datagram>(
+    max_tasks: 1,
+    limits: tasks.request_limits,
+    () => next_datagram(socket),
+    datagram => handle_datagram(socket, datagram),
+  )
+  tasks.is_canceled()
+}
+
+fn main() -> u8 {
+  Options { listen: address, action } = cli.read<Options>("lobby") catch e { return cli.report(e) }
+  :serve(tower) = action
+  _serving = serving.begin()
+  socket = net.listen_udp(address.host, address.port) catch e { return io.report(1, "lobby: {e}") }
+  port = LocalPort.of_socket(socket) else panic("an open UDP socket has a port")
+  Console.line("listening on {address.line_with_port(port)}")
+  with Shared = dispatcher.new(tower) {
+    was_told_to_stop = tasks.cancel_when(() => serve(socket), () => { _ = Signal.wait_for_term() })
+    if was_told_to_stop { 0 } else { io.report(1, "lobby: the socket failed") }
+  }
+}

@@ -1,0 +1,63 @@
+// These tests run the real main on a simulated network and clock.
+import server/scenarios { checkpoint, send_sigterm, udp_connect_to, write_bytes }
+
+with scenarios
+
+fn with_server(settings: List<Text>, scenario: fn()) {
+  listen: List<Text> = ["serve", "--listen", "127.0.0.1:8090"]
+  scenarios.run(main, settings: listen + settings, scenario)
+}
+
+// Sends a datagram from the named keypad, and returns the reply, which is empty if there's none.
+fn ask(text: Str, keypad: Str = "keypad") -> Text {
+  udp_connect_to(keypad, 8090)
+  write_bytes(keypad, text, 1s).bytes().utf8_lossy()
+}
+
+test "a request gets a car and a wait, by the settings" {
+  with_server(["--floor-ms", "1000", "--door-open-ms", "500"], () => {
+    expect ask("ride a 0 3 12 1") == "assigned a A 3500\n"
+  })
+}
+
+test "an id belongs to its first request, whichever keypad sends it" {
+  with_server([], () => {
+    expect ask("ride a 0 0 12 1") == "assigned a A 2000\n"
+    expect ask("ride a 0 0 13 1") == "refused a id_reused\n"
+    expect ask("ride a 1 0 12 1") == "refused a id_reused\n"
+    expect ask("ride a 0 0 12 1", keypad: "other") == "assigned a A 2000\n"
+  })
+}
+
+test "a request that can't be served is told why" {
+  with_server([], () => {
+    expect ask("ride a -1 0 5 1") == "refused a bad_time\n"
+    expect ask("ride b 1000000000000001 0 5 1") == "refused b bad_time\n"
+    expect ask("ride c 0 -1 5 1") == "refused c no_such_floor\n"
+    expect ask("ride d 0 0 21 1") == "refused d no_such_floor\n"
+    expect ask("ride e 0 5 5 1") == "refused e same_floor\n"
+    expect ask("ride f 0 0 5 0") == "refused f bad_party\n"
+    expect ask("ride g 0 0 5 1 2") == "refused g bad_party\n"
+    expect ask("ride h 0 0 5 1 -1") == "refused h bad_party\n"
+    expect ask("ride i 0 0 5 17") == "refused i party_too_large\n"
+    expect ask("ride j 0 0 five 1") == "refused j malformed\n"
+    expect ask("ride j 0 0 20 16 16") == "assigned j A 2000\n"
+  })
+}
+
+test "a datagram that isn't a command, or is too long, gets no reply" {
+  with_server([], () => {
+    expect ask("refused a malformed\n") == ""
+    expect ask("ride a 0 0 5 1".pad_end(513)) == ""
+    expect ask("ride a 0 0 6 1".pad_end(512)) == "assigned a A 2000\n"
+  })
+}
+
+test "the server stops cleanly when it's told to" {
+  with_server([], () => {
+    expect ask("ride a 0 0 5 1") == "assigned a A 2000\n"
+    since = checkpoint()
+    send_sigterm()
+    expect since.exit_codes() == [0] and checkpoint().at - since.at < 1000
+  })
+}

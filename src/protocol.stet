@@ -1,0 +1,52 @@
+// The text of the datagrams. README.md describes it.
+import ./dispatcher { Answer }
+import ./trip { Request }
+
+const max_id_size = 64
+
+const id_bytes =
+  ascii_set_where(c => c is 'a'..='z' | 'A'..='Z' | '0'..='9' | '-' | '_' | '.' | ':')
+
+// Stands in a reply for an id that couldn't be read.
+const unknown_id = "?"
+
+pub type Command = ride(id: Text, request: Request) | malformed(id: Text)
+
+// Returns none for a datagram that isn't meant for this server. That includes every reply, so that
+// two servers can't be made to answer each other forever.
+pub fn parse(datagram: [u8]) -> Command? {
+  words = datagram.utf8_lossy().words().map(word => copy word)
+  match words {
+    ["ride", id, ..] if is_id(id) => {
+      :ride(id, parse_request(words[2..]) else return :malformed(id))
+    }
+    ["ride", ..] => :malformed(unknown_id)
+    else => none
+  }
+}
+
+fn is_id(word: Str) -> Bool {
+  word.size <= max_id_size and word.bytes.all(byte => id_bytes.has(byte))
+}
+
+fn parse_request(words: [Text]) -> Request? {
+  var numbers = List<Int>()
+  for word in words { numbers.push(try word.to_int()) }
+
+  match numbers {
+    [time, from, to, people] => Request { time, from, to, people }
+    [time, from, to, people, wheelchairs] => Request { time, from, to, people, wheelchairs }
+    else => none
+  }
+}
+
+pub fn answer_text(id: Str, answer: Answer) -> Text {
+  match answer {
+    :assigned(car, wait) => "assigned {id} {Char(u8('A' + car))} {wait}\n"
+    :flawed(flaw) => refusal_text(id, flaw.name)
+    :id_reused => refusal_text(id, "id_reused")
+    :full => refusal_text(id, "full")
+  }
+}
+
+pub fn refusal_text(id: Str, reason: Str) -> Text { "refused {id} {reason}\n" }

@@ -1,0 +1,22 @@
+// The building, its cars and the dispatch settings, which are fixed for a run of the server.
+import cli
+
+pub type Floor = Int where -1000 <= it <= 1000
+pub type People = Int where 1 <= it <= 200
+
+// Every time is in milliseconds, and a setting can be up to a day.
+pub type Span = Int where 0 <= it <= 86_400_000
+
+pub data Tower is cli.Cli {
+  lowest_floor: Floor = 0,
+  highest_floor: Floor = 20,
+  lobby: Floor = 0,           // the floor where the cars start
+  capacity: People = 16,      // how many people a car holds
+  floor_ms: Span = 1500,      // to travel one floor
+  door_open_ms: Span = 2000,  // for the doors to open
+}
+  where lowest_floor <= lobby <= highest_floor,
+    "--lobby must be between --lowest-floor and --highest-floor",
+    floor_ms > 0, "--floor-ms must be at least 1"
+
+pub fn Tower.has_floor(self, floor: Int) -> Bool { @lowest_floor <= floor <= @highest_floor }

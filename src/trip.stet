@@ -1,0 +1,29 @@
+// What a keypad asks for, and whether the tower can serve it.
+import ./tower { Floor, People, Tower }
+
+// Milliseconds from any start that the recording likes. There's room for Unix time.
+pub type Time = Int where 0 <= it <= 1_000_000_000_000_000
+
+// A request as it was sent. `wheelchairs` is how many of the people use one.
+pub data Request { time: Int, from: Int, to: Int, people: Int, wheelchairs: Int = 0 }
+
+// A request that makes sense.
+pub data Trip { time: Time, from: Floor, to: Floor, people: People, wheelchairs: Int = 0 }
+  where from != to, 0 <= wheelchairs <= people
+
+pub type Flaw = bad_time | no_such_floor | same_floor | bad_party | party_too_large
+
+pub fn Request.to_trip(self, tower: Tower) -> Trip fails Flaw {
+  claim if succeeds {
+    (result.time, result.from, result.to) == (@time, @from, @to)
+      and (result.people, result.wheelchairs) == (@people, @wheelchairs)
+      and result.people <= tower.capacity
+  }
+
+  time = Time.of(@time) else fail :bad_time
+  if not tower.has_floor(@from) or not tower.has_floor(@to) { fail :no_such_floor }
+  if @from == @to { fail :same_floor }
+  if @people < 1 or @wheelchairs < 0 or @wheelchairs > @people { fail :bad_party }
+  if @people > tower.capacity { fail :party_too_large }
+  Trip { time, from: @from, to: @to, people: @people, wheelchairs: @wheelchairs }
+}
