@@ -27,3 +27,5 @@ pub fn Request.to_trip(self, tower: Tower) -> Trip fails Flaw {
   if @people > tower.capacity { fail :party_too_large }
   Trip { time, from: @from, to: @to, people: @people, wheelchairs: @wheelchairs }
 }
+
+pub fn Trip.is_up(self) -> Bool { @to > @from }

@@ -1,0 +1,18 @@
+import ./tower { Floor, People, Tower }
+import ./trip { Time, Trip }
+
+// Round numbers, so that the tests' times can be worked out by hand.
+pub const small = Tower {
+  capacity: 4,
+  floor_ms: 1000,
+  door_open_ms: 200,
+  door_hold_ms: 500,
+  door_close_ms: 300,
+  person_ms: 10,
+  wheelchair_ms: 4000,
+  allowance_ms: 5000,
+}
+
+pub fn party(from: Floor, to: Floor, people: People = 1, time: Time = 0) -> Trip {
+  Trip { time, from, to, people }
+}

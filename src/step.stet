@@ -1,0 +1,52 @@
+// A plan is made of steps, in each of which one party gets on or off. Steps that follow each other
+// at the same floor are one stop, and share its doors' opening and closing.
+import ./tower { Floor, Tower }
+import ./trip { Trip }
+
+pub type Move = board | alight
+
+// What a car owes a party. `promised` is the time that was first planned, and never changes.
+pub data Call { trip: Trip, move: Move, promised: Int }
+
+// Where a car is, and when it's free.
+pub data Position {
+  floor: Floor,
+  opens: Int,                // the earliest that someone can get on or off here
+  leaves: Int,               // the earliest that it can move, with its doors closed
+  load: Int = 0,             // how many people are in it
+  is_going_up: Bool = true,  // which way they're going, if there are any
+}
+
+// `at` is when the party starts to get on or off.
+pub data Step { call: Call, at: Int, after: Position }
+
+pub fn Call.floor(self) -> Floor {
+  if @move is :board { @trip.from } else { @trip.to }
+}
+
+// Returns the earliest time that the car can be at `floor` with its doors open.
+pub fn Position.ready_at(self, tower: Tower, floor: Floor) -> Int {
+  if floor == @floor { return @opens }
+  @leaves + (floor - @floor).abs() * tower.floor_ms + tower.door_open_ms
+}
+
+// A car with people in it only goes their way, and only takes on people who go that way too.
+fn Position.would_turn_riders(self, call: Call) -> Bool {
+  is_behind = if @is_going_up { call.floor() < @floor } else { call.floor() > @floor }
+  @load > 0 and (is_behind or call.trip.is_up() != @is_going_up)
+}
+
+// Returns the step that serves `call` next, or none if that would break a rule.
+pub fn Position.serve(self, tower: Tower, call: Call) -> Step? {
+  trip = call.trip
+  at = @ready_at(tower, call.floor())
+  load = if call.move is :board { @load + trip.people } else { @load - trip.people }
+  if load > tower.capacity { return none }
+  if at > call.promised + tower.allowance_ms { return none }
+  if @would_turn_riders(call) { return none }
+
+  opens = at + trip.people * tower.person_ms + trip.wheelchairs * tower.wheelchair_ms
+  leaves = opens + tower.door_hold_ms + tower.door_close_ms
+  after = Position { floor: call.floor(), opens, leaves, load, is_going_up: trip.is_up() }
+  Step { call, at, after }
+}
