@@ -1,5 +1,5 @@
 // A timetable of steps. Its claims hold for every route, so no code can plan one that breaks them.
-import ./rules { follows, position_before }
+import ./rules { adds_trip, follows, position_before }
 import ./step { Call, Move, Position, Step }
 import ./tower { Tower }
 import ./trip { Trip }
@@ -32,13 +32,55 @@ pub fn Route.before(self, index: Size) -> Position {
 pub fn Route.end(self) -> Position { @before(@steps.size) }
 
 // Adds a step at the end. Returns false, and changes nothing, if that would break a rule.
-pub fn Route.push(edit self, call: Call) -> Bool {
+fn Route.push(edit self, call: Call) -> Bool {
   @steps.push(@end().serve(@tower, call) else return false)
   true
 }
 
 // Like `push`, for a party that's new, and so is promised whatever time it gets.
-pub fn Route.push_new(edit self, trip: Trip, move: Move) -> Bool {
+fn Route.push_new(edit self, trip: Trip, move: Move) -> Bool {
   floor = if move is :board { trip.from } else { trip.to }
   @push(Call { trip, move, promised: @end().ready_at(@tower, floor) })
+}
+
+// Returns this route with the trip's party getting on before the step at `pickup`, and off before
+// the one at `dropoff`. Returns none if that would break a rule.
+pub fn Route.with_trip(self, trip: Trip, pickup: Size, dropoff: Size) -> Route? {
+  require pickup <= dropoff <= @steps.size
+  claim if result is some(route) {
+    adds_trip(@steps, route.steps, trip, pickup, dropoff)
+      and (route.tower, route.start) == (@tower, @start)
+      and route.end().load == @end().load
+  }
+
+  // A party that fits in an empty car can always go last.
+  claim if pickup == @steps.size and @end().load == 0 and trip.people <= @tower.capacity {
+    result is not none
+  }
+
+  // Most tries fail early, so the steps before the pickup are only copied at the end.
+  var rest = Route { tower: @tower, start: @before(pickup) }
+  if not rest.push_new(trip, :board) { return none }
+  for i in pickup..dropoff {
+    invariant rest.tower == @tower and rest.start == @before(pickup)
+    invariant rest.steps.size == i - pickup + 1 and rest.end().load == @before(i).load + trip.people
+    invariant rules.is_new_promise(rest.steps[0], trip, :board)
+    invariant every k in pickup..i { rest.steps[k - pickup + 1].call == @steps[k].call }
+
+    if not rest.push(@steps[i].call) { return none }
+  }
+
+  if not rest.push_new(trip, :alight) { return none }
+  for i in dropoff..@steps.size {
+    invariant rest.tower == @tower and rest.start == @before(pickup)
+    invariant rest.steps.size == i - pickup + 2 and rest.end().load == @before(i).load
+    invariant rules.is_new_promise(rest.steps[0], trip, :board)
+    invariant rules.is_new_promise(rest.steps[dropoff - pickup + 1], trip, :alight)
+    invariant every k in pickup..dropoff { rest.steps[k - pickup + 1].call == @steps[k].call }
+    invariant every k in dropoff..i { rest.steps[k - pickup + 2].call == @steps[k].call }
+
+    if not rest.push(@steps[i].call) { return none }
+  }
+
+  Route { tower: @tower, start: @start, steps: @steps[..pickup] + rest.steps }
 }

@@ -40,3 +40,28 @@ test "a car only turns around when it's empty" {
   expect route.push_new(party(5, 4), :board)
   expect not route.push_new(party(6, 4), :board)
 }
+
+// One person goes from the lobby to floor 10.
+fn route_to_ten(tower: Tower = small) -> Route {
+  Route(tower).with_trip(party(0, 10), 0, 0) else panic("an empty car takes anyone")
+}
+
+test "a trip that's put in the middle delays the later steps, and keeps their promises" {
+  route = route_to_ten().with_trip(party(0, 5), 1, 1) else panic("it's within the allowance")
+  expect route.times() == [200, 210, 6220, 12_230]
+  expect route.steps.map(step => step.call.promised) == [200, 210, 6220, 11_210]
+}
+
+test "delays add up against the allowance" {
+  // Each new stop costs the first rider 1020 ms.
+  var route = route_to_ten(Tower { ..small, allowance_ms: 2039 })
+  route = route.with_trip(party(0, 5), 1, 1) else panic("it's within the allowance")
+  expect route.with_trip(party(0, 7), 2, 3) is none
+  expect route.with_trip(party(0, 5), 2, 3) is not none
+}
+
+test "a trip can't overfill the car at a later stop" {
+  route = Route(small).with_trip(party(5, 9, people: 4), 0, 0) else panic("they fit")
+  expect route.with_trip(party(0, 7), 0, 1) is none
+  expect route.with_trip(party(0, 5), 0, 0) is not none
+}

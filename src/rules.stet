@@ -1,7 +1,8 @@
 // The terms that the claims are written in. They call none of the planning code, so that one slip
 // can't change both.
-import ./step { Call, Position, Step }
+import ./step { Call, Move, Position, Step }
 import ./tower { Tower }
+import ./trip { Trip }
 
 pub spec fn floor_of(call: Call) -> Int {
   match call.move {
@@ -50,4 +51,20 @@ pub spec fn keeps_direction(before: Position, step: Step) -> Bool {
 
 pub spec fn follows(tower: Tower, before: Position, step: Step) -> Bool {
   is_timed(tower, before, step) and is_counted(before, step) and keeps_direction(before, step)
+}
+
+pub spec fn is_new_promise(step: Step, trip: Trip, move: Move) -> Bool {
+  step.call.trip == trip and step.call.move == move and step.call.promised == step.at
+}
+
+// `now` has the calls of `was` in the same order and with the same promises, and just two more. The
+// trip's party gets on before `was[pickup]`, and then off before `was[dropoff]`.
+pub spec fn adds_trip(was: [Step], now: [Step], trip: Trip, pickup: Int, dropoff: Int) -> Bool {
+  0 <= pickup <= dropoff <= was.size
+    and now.size == was.size + 2
+    and is_new_promise(now[pickup], trip, :board)
+    and is_new_promise(now[dropoff + 1], trip, :alight)
+    and (every i in 0..pickup { now[i].call == was[i].call })
+    and (every i in pickup..dropoff { now[i + 1].call == was[i].call })
+    and (every i in dropoff..was.size { now[i + 2].call == was[i].call })
 }
