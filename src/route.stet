@@ -1,5 +1,5 @@
 // A timetable of steps. Its claims hold for every route, so no code can plan one that breaks them.
-import ./rules { adds_trip, follows, position_before }
+import ./rules { adds_trip, allows_for_doors, can_reach, follows, position_before }
 import ./step { Call, Move, Position, Step }
 import ./tower { Tower }
 import ./trip { Trip }
@@ -9,6 +9,7 @@ pub type Route {
   pub readonly start: Position,
   pub readonly steps: List<Step> = [],
 }
+  claim allows_for_doors(@tower, @start)
   claim every i, step in @steps { follows(@tower, position_before(@start, @steps, i), step) }
 
   // The car is never over capacity.
@@ -83,4 +84,26 @@ pub fn Route.with_trip(self, trip: Trip, pickup: Size, dropoff: Size) -> Route? 
   }
 
   Route { tower: @tower, start: @start, steps: @steps[..pickup] + rest.steps }
+}
+
+// Moves the car on to `now`, and returns the steps that it has begun, which leave the route. A step
+// has begun, and can't be put off, once the doors would have had to start opening for it.
+pub fn Route.advance(edit self, now: Int) -> List<Step> {
+  // No step is lost or changes its time.
+  claim result + @steps == old @steps
+  claim every step in result { step.at - @tower.door_open_ms < now }
+  claim can_reach(@tower, position_before(old @start, old @steps, result.size), @start)
+  claim @tower == old @tower and @end().load == (old self).end().load
+
+  // So nothing can be planned in the past.
+  claim @start.opens >= now and @start.leaves >= now
+
+  count = @steps.find_where(step => step.at - @tower.door_open_ms >= now) else @steps.size
+  position = @before(count)
+  idle_floor = if @tower.stay_when_idle { position.floor } else { @tower.lobby }
+  goal = @steps.get(count)?.after.floor else idle_floor
+  begun = copy @steps[..count]
+  @steps.remove_range(0, count)
+  @start = position.moved_on(@tower, goal, now)
+  begun
 }

@@ -65,3 +65,41 @@ test "a trip can't overfill the car at a later stop" {
   expect route.with_trip(party(0, 7), 0, 1) is none
   expect route.with_trip(party(0, 5), 0, 0) is not none
 }
+
+// Returns when a party that asks at `now` would get on, if it went first.
+fn pickup_time(take route: Route, floor: Int, now: Int) -> Int {
+  _ = route.advance(now)
+  route.start.ready_at(route.tower, floor)
+}
+
+test "steps leave the route as they begin, and the rest keep their times" {
+  var route = route_to_ten()
+  expect route.advance(0).is_empty()
+  expect route.advance(1).size == 1
+  for now in 1..=11_010 by 101 {
+    expect route.advance(now).is_empty() and route.times() == [11_210]
+  }
+
+  expect route.advance(11_011).size == 1 and route.steps.is_empty()
+}
+
+test "a party walks in while the doors are held, and has them reopened while they close" {
+  // The doors are held from 210 to 710, and have closed by 1010.
+  expect pickup_time(route_to_ten(), 0, now: 100) == 210
+  expect pickup_time(route_to_ten(), 0, now: 710) == 710
+  expect pickup_time(route_to_ten(), 0, now: 711) == 1210
+  expect pickup_time(route_to_ten(), 0, now: 1010) == 1210
+}
+
+test "a moving car can stop at a floor until it has passed it" {
+  expect pickup_time(route_to_ten(), 3, now: 4010) == 4210
+  expect pickup_time(route_to_ten(), 3, now: 4011) == 6210
+}
+
+test "an idle car returns to the lobby, unless it's set to stay" {
+  // It's free to leave floor 10 at 12,020.
+  expect pickup_time(route_to_ten(), 0, now: 15_000) == 22_220
+  expect pickup_time(route_to_ten(), 0, now: 60_000) == 60_200
+  expect pickup_time(route_to_ten(Tower { ..small, stay_when_idle: true }), 0, now: 60_000)
+    == 70_200
+}

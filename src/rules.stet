@@ -22,14 +22,19 @@ pub spec fn position_before(start: Position, steps: [Step], index: Int) -> Posit
   if 0 < index <= steps.size { steps[index - 1].after } else { start }
 }
 
+pub spec fn distance(from: Int, to: Int) -> Int { max(to - from, from - to) }
+
+pub spec fn earliest_time(tower: Tower, before: Position, floor: Int) -> Int {
+  if floor == before.floor { return before.opens }
+  before.leaves + distance(before.floor, floor) * tower.floor_ms + tower.door_open_ms
+}
+
 // The step leaves just enough time for the doors, the travel, the people and their wheelchairs.
 pub spec fn is_timed(tower: Tower, before: Position, step: Step) -> Bool {
   trip = step.call.trip
-  floors = max(step.after.floor - before.floor, before.floor - step.after.floor)
-  arrives = before.leaves + floors * tower.floor_ms
   transfer = trip.people * tower.person_ms + trip.wheelchairs * tower.wheelchair_ms
   step.after.floor == floor_of(step.call)
-    and step.at == (if floors == 0 { before.opens } else { arrives + tower.door_open_ms })
+    and step.at == earliest_time(tower, before, step.after.floor)
     and step.after.opens == step.at + transfer
     and step.after.leaves == step.after.opens + tower.door_hold_ms + tower.door_close_ms
 }
@@ -67,4 +72,19 @@ pub spec fn adds_trip(was: [Step], now: [Step], trip: Trip, pickup: Int, dropoff
     and (every i in 0..pickup { now[i].call == was[i].call })
     and (every i in pickup..dropoff { now[i + 1].call == was[i].call })
     and (every i in dropoff..was.size { now[i + 2].call == was[i].call })
+}
+
+// Either the doors have to open before anyone can pass, or they have to close before it can move.
+pub spec fn allows_for_doors(tower: Tower, position: Position) -> Bool {
+  position.opens == position.leaves + tower.door_open_ms
+    or position.opens + tower.door_close_ms <= position.leaves
+}
+
+// A car that takes no step can get from `before` to `after`.
+pub spec fn can_reach(tower: Tower, before: Position, after: Position) -> Bool {
+  floors = distance(before.floor, after.floor)
+  after.load == before.load
+    and after.leaves >= before.leaves + floors * tower.floor_ms
+    and after.opens >= before.opens
+    and if floors > 0 { after.opens == after.leaves + tower.door_open_ms }
 }

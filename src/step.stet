@@ -1,5 +1,6 @@
 // A plan is made of steps, in each of which one party gets on or off. Steps that follow each other
 // at the same floor are one stop, and share its doors' opening and closing.
+import ./rules { allows_for_doors, earliest_time }
 import ./tower { Floor, Tower }
 import ./trip { Trip }
 
@@ -49,4 +50,22 @@ pub fn Position.serve(self, tower: Tower, call: Call) -> Step? {
   leaves = opens + tower.door_hold_ms + tower.door_close_ms
   after = Position { floor: call.floor(), opens, leaves, load, is_going_up: trip.is_up() }
   Step { call, at, after }
+}
+
+// Returns the position at `now` of a car that's making for `goal` with no step on the way. One
+// that's between floors counts as being at the next, where it can still be stopped.
+pub fn Position.moved_on(self, tower: Tower, goal: Floor, now: Int) -> Position {
+  // If it isn't yet due at its goal, it still gets there at the same time.
+  claim if allows_for_doors(tower, self)
+      and earliest_time(tower, self, goal) - tower.door_open_ms >= now {
+    earliest_time(tower, result, goal) == earliest_time(tower, self, goal)
+  }
+
+  are_doors_closing = now > @leaves - tower.door_close_ms
+  if not are_doors_closing { return Position { ..self, opens: max(@opens, now) } }
+
+  floors = min(max(now - @leaves, 0).ceil_div(tower.floor_ms), (goal - @floor).abs())
+  leaves = max(@leaves + floors * tower.floor_ms, now)
+  floor = if goal > @floor { @floor + floors } else { @floor - floors }
+  Position { ..self, floor, opens: leaves + tower.door_open_ms, leaves }
 }
