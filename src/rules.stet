@@ -35,6 +35,7 @@ pub spec fn is_timed(tower: Tower, before: Position, step: Step) -> Bool {
   transfer = trip.people * tower.person_ms + trip.wheelchairs * tower.wheelchair_ms
   step.after.floor == floor_of(step.call)
     and step.at == earliest_time(tower, before, step.after.floor)
+    and step.after.is_open
     and step.after.opens == step.at + transfer
     and step.after.leaves == step.after.opens + tower.door_hold_ms + tower.door_close_ms
 }
@@ -76,8 +77,11 @@ pub spec fn adds_trip(was: [Step], now: [Step], trip: Trip, pickup: Int, dropoff
 
 // Either the doors have to open before anyone can pass, or they have to close before it can move.
 pub spec fn allows_for_doors(tower: Tower, position: Position) -> Bool {
-  position.opens == position.leaves + tower.door_open_ms
-    or position.opens + tower.door_close_ms <= position.leaves
+  if position.is_open {
+    position.opens + tower.door_close_ms <= position.leaves
+  } else {
+    position.opens == position.leaves + tower.door_open_ms
+  }
 }
 
 // A car that takes no step can get from `before` to `after`.
@@ -86,5 +90,11 @@ pub spec fn can_reach(tower: Tower, before: Position, after: Position) -> Bool {
   after.load == before.load
     and after.leaves >= before.leaves + floors * tower.floor_ms
     and after.opens >= before.opens
-    and if floors > 0 { after.opens == after.leaves + tower.door_open_ms }
+    and if after.is_open { before.is_open and floors == 0 }
+}
+
+// How many people are in a car that has just these steps left: all who are to get off, apart from
+// those who have yet to get on.
+pub spec fn people_aboard(remaining: [Step]) -> Int {
+  -remaining.sum(step => load_change(step.call))
 }

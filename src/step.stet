@@ -14,6 +14,7 @@ pub data Position {
   floor: Floor,
   opens: Int,                // the earliest that someone can get on or off here
   leaves: Int,               // the earliest that it can move, with its doors closed
+  is_open: Bool = false,     // whether its doors are open, and not yet closing
   load: Int = 0,             // how many people are in it
   is_going_up: Bool = true,  // which way they're going, if there are any
 }
@@ -48,7 +49,15 @@ pub fn Position.serve(self, tower: Tower, call: Call) -> Step? {
 
   opens = at + trip.people * tower.person_ms + trip.wheelchairs * tower.wheelchair_ms
   leaves = opens + tower.door_hold_ms + tower.door_close_ms
-  after = Position { floor: call.floor(), opens, leaves, load, is_going_up: trip.is_up() }
+  after = Position {
+    floor: call.floor(),
+    opens,
+    leaves,
+    is_open: true,
+    load,
+    is_going_up: trip.is_up(),
+  }
+
   Step { call, at, after }
 }
 
@@ -67,5 +76,5 @@ pub fn Position.moved_on(self, tower: Tower, goal: Floor, now: Int) -> Position 
   floors = min(max(now - @leaves, 0).ceil_div(tower.floor_ms), (goal - @floor).abs())
   leaves = max(@leaves + floors * tower.floor_ms, now)
   floor = if goal > @floor { @floor + floors } else { @floor - floors }
-  Position { ..self, floor, opens: leaves + tower.door_open_ms, leaves }
+  Position { ..self, floor, opens: leaves + tower.door_open_ms, leaves, is_open: false }
 }

@@ -1,0 +1,120 @@
+// One car, and the search for the cheapest place for a trip in its plan.
+import ./route { Route }
+import ./rules { adds_trip, people_aboard, position_before }
+import ./step { Call, Step }
+import ./tower { Tower }
+import ./trip { Trip }
+
+// This is 500 waiting parties. It limits how long one search can take.
+pub const max_steps = 1000
+
+pub type Car { pub readonly route: Route }
+  // Its plan ends with everyone dropped off.
+  claim @route.end().load == 0
+
+pub fn Car.new(tower: Tower) -> Car { Car { route: Route(tower) } }
+
+// Counts heads from the parties in the plan, and doesn't rely on the loads that the code keeps.
+pub proof fn is_never_overfull(car: Car, done: Size) {
+  require done <= car.route.steps.size
+  claim people_aboard(car.route.steps[done..]) <= car.route.tower.capacity
+
+  load_is_head_count(car, done)
+}
+
+proof fn load_is_head_count(car: Car, done: Size) {
+  require done <= car.route.steps.size
+  decreases car.route.steps.size - done
+  claim people_aboard(car.route.steps[done..])
+    == position_before(car.route.start, car.route.steps, done).load
+
+  if done < car.route.steps.size { load_is_head_count(car, done + 1) }
+}
+
+pub fn Car.advance(edit self, now: Int) -> List<Step> { @route.advance(now) }
+
+// `car` is the car as it would be with the trip, and `cost` is how much that adds to its plan's.
+pub data Offer { car: Car, pickup: Size, dropoff: Size, cost: i128 }
+
+pub spec fn is_offer_of(offer: Offer, car: Car, trip: Trip) -> Bool {
+  (offer.car.route.tower, offer.car.route.start) == (car.route.tower, car.route.start)
+    and adds_trip(car.route.steps, offer.car.route.steps, trip, offer.pickup, offer.dropoff)
+}
+
+// Returns the cheapest way to add the trip, and the earliest of those that tie.
+pub fn Car.best_offer(self, trip: Trip) -> Offer? {
+  claim if result is some(offer) { is_offer_of(offer, self, trip) }
+  claim if trip.people <= @route.tower.capacity {
+    (result is none) == (@route.steps.size + 2 > max_steps)
+  }
+
+  steps = @route.steps
+  if steps.size + 2 > max_steps { return none }
+  cost_now = cost(@route)
+  var best: Offer? = none
+  for pickup in 0..steps.size + 1 {
+    invariant if best is some(offer) { is_offer_of(offer, self, trip) }
+    invariant if pickup > steps.size and trip.people <= @route.tower.capacity { best is not none }
+
+    if pickup < steps.size and has_turn_before(steps[pickup].call, trip) { continue }
+
+    last = last_dropoff(steps, trip, pickup)
+    for dropoff in pickup..last + 1 {
+      invariant if best is some(offer) { is_offer_of(offer, self, trip) }
+      invariant if dropoff > pickup == steps.size and trip.people <= @route.tower.capacity {
+        best is not none
+      }
+
+      // The car can only pass a step, and come back for it, with nobody else in it.
+      if dropoff < last and @route.before(dropoff).load > 0 { continue }
+      route = @route.with_trip(trip, pickup, dropoff) else continue
+      added = cost(route) - cost_now
+      if best is some(offer) and offer.cost <= added { continue }
+      best = Offer { car: Car { route }, pickup, dropoff, cost: added }
+    }
+  }
+
+  best
+}
+
+// At a stop, a new party gets on after those who get off, and those who are waiting to go its way.
+fn has_turn_before(call: Call, trip: Trip) -> Bool {
+  call.floor() == trip.from and (call.move is :alight or call.trip.is_up() == trip.is_up())
+}
+
+// Returns the index of the first step from `pickup` on that isn't on the party's way, so that it
+// has to get off before then. At its destination, it follows those who get off there.
+fn last_dropoff(steps: [Step], trip: Trip, pickup: Size) -> Size {
+  require pickup <= steps.size
+  claim pickup <= result <= steps.size
+
+  var floor = trip.from
+  for i in pickup..steps.size {
+    call = steps[i].call
+    is_between = min(floor, trip.to) <= call.floor() <= max(floor, trip.to)
+    boards_at_destination = call.floor() == trip.to and call.move is :board
+    if call.trip.is_up() != trip.is_up() or not is_between or boards_at_destination { return i }
+    floor = call.floor()
+  }
+
+  steps.size
+}
+
+// The time that each person spends waiting and riding, plus a penalty for each stop. The penalty,
+// and the delay that a stop brings to everyone behind it, are what group riders by destination.
+fn cost(route: Route) -> i128 {
+  tower = route.tower
+  var total: i128 = 0
+  for i, step in route.steps {
+    // A party's time to its destination includes its wait, so that counts once already.
+    weight = if step.call.move is :board { tower.wait_weight - 1 } else { 1 }
+    trip = step.call.trip
+    total += i128(weight * trip.people) * (step.at - trip.time)
+
+    before = route.before(i)
+    is_new_stop = step.after.floor != before.floor or not before.is_open
+    if is_new_stop { total += tower.stop_penalty_ms }
+  }
+
+  total
+}

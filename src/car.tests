@@ -1,0 +1,55 @@
+import ./helpers { party, small }
+
+fn car_with(trips: [Trip], tower: Tower = small) -> Car {
+  var car = Car(tower)
+  for trip in trips {
+    car = (car.best_offer(trip) else panic("the car has room")).car
+  }
+
+  car
+}
+
+// Lists each step's floor, and how many people get on or off there.
+fn Car.plan(self) -> Text {
+  @route.steps
+    .map(step => {
+      "{step.after.floor}{if step.call.move is :board { "+" } else { "-" }}{step.call.trip.people}"
+    })
+    .join(" ")
+}
+
+expect car_with([party(0, 9), party(0, 9, people: 2)]).plan() == "0+1 0+2 9-1 9-2"
+expect car_with([party(0, 9), party(3, 6, people: 2)]).plan() == "0+1 3+2 6-2 9-1"
+expect car_with([party(9, 0), party(4, 0, people: 2)]).plan() == "9+1 4+2 0-1 0-2"
+
+test "a party that doesn't fit waits for the next round trip" {
+  expect car_with([party(0, 9, people: 3), party(0, 9, people: 2)]).plan() == "0+3 9-3 0+2 9-2"
+}
+
+test "a party that would delay a rider too much waits until that rider is off" {
+  trips = [party(0, 9), Trip { ..party(3, 6, people: 2), wheelchairs: 1 }]
+  expect car_with(trips).plan() == "0+1 9-1 3+2 6-2"
+  expect car_with(trips, Tower { ..small, allowance_ms: 20_000 }).plan() == "0+1 3+2 6-2 9-1"
+}
+
+test "a larger party doesn't jump the line at its floor" {
+  tower = Tower { ..small, allowance_ms: 60_000 }
+  expect car_with([party(0, 9), party(0, 1, people: 4)], tower).plan() == "0+1 9-1 0+4 1-4"
+}
+
+test "a car passes someone who's going the other way, and comes back" {
+  expect car_with([party(5, 0), party(0, 6, people: 2)]).plan() == "0+2 6-2 5+1 0-1"
+}
+
+test "people get off before others get on" {
+  expect car_with([party(5, 9, people: 2), party(0, 5)]).plan() == "0+1 5-1 5+2 9-2"
+  expect car_with([party(0, 5), party(5, 9, people: 2)]).plan() == "0+1 5-1 5+2 9-2"
+}
+
+test "an offer costs the party's time, its stops and the delay to others" {
+  expect Car(small).best_offer(party(0, 9, time: 100))?.cost == 10_110 + 2 * 10_000
+  expect car_with([party(0, 9)]).best_offer(party(0, 9))?.cost == 10_230 + 10
+  expect car_with([party(0, 9)]).best_offer(party(0, 5))?.cost == 6220 + 1020 + 10_000
+  expect Car(Tower { ..small, wait_weight: 3 }).best_offer(party(2, 3))?.cost
+    == 3 * 2200 + 2010 + 2 * 10_000
+}
