@@ -6,7 +6,7 @@ import ./tower { Tower }
 import ./trip { Trip }
 
 // This is 500 waiting parties. It limits how long one search can take.
-pub const max_steps = 1000
+const max_steps = 1000
 
 pub type Car { pub readonly route: Route }
   // Its plan ends with everyone dropped off.
@@ -31,6 +31,8 @@ proof fn load_is_head_count(car: Car, done: Size) {
   if done < car.route.steps.size { load_is_head_count(car, done + 1) }
 }
 
+pub fn Car.is_full(self) -> Bool { @route.steps.size + 2 > max_steps }
+
 pub fn Car.advance(edit self, now: Int) -> List<Step> { @route.advance(now) }
 
 // `car` is the car as it would be with the trip, and `cost` is how much that adds to its plan's.
@@ -44,12 +46,10 @@ pub spec fn is_offer_of(offer: Offer, car: Car, trip: Trip) -> Bool {
 // Returns the cheapest way to add the trip, and the earliest of those that tie.
 pub fn Car.best_offer(self, trip: Trip) -> Offer? {
   claim if result is some(offer) { is_offer_of(offer, self, trip) }
-  claim if trip.people <= @route.tower.capacity {
-    (result is none) == (@route.steps.size + 2 > max_steps)
-  }
+  claim if trip.people <= @route.tower.capacity { (result is none) == @is_full() }
 
+  if @is_full() { return none }
   steps = @route.steps
-  if steps.size + 2 > max_steps { return none }
   cost_now = cost(@route)
   var best: Offer? = none
   for pickup in 0..steps.size + 1 {

@@ -1,39 +1,71 @@
 // The server's state. It answers each request once, and gives that answer again when it's repeated.
 import shared_state { SharedState, Table, Visitor }
+import ./bank { Bank }
+import ./step { Step }
 import ./tower { Tower }
-import ./trip { Flaw, Request }
+import ./trip { Flaw, Request, is_trip_for }
 
 // An answer is never forgotten, since a late copy of its request would then be a second party.
 const max_requests = 1_000_000
 
 pub shared port Shared = SharedState<Dispatcher>
 
-pub type Answer = assigned(car: Size, wait: Int) | flawed(Flaw) | id_reused | full
+pub type Answer = assigned(car: Size, wait: Int) | flawed(Flaw) | busy | id_reused | full
 
 data Exchange { request: Request, answer: Answer }
 
-pub type Dispatcher { tower: Tower, answered: Table<Text, Exchange> = Table() }
+pub type Dispatcher { bank: Bank, answered: Table<Text, Exchange> = Table() }
   claim @answered.size() <= max_requests
 
 fn Dispatcher.visit_tables(edit self, edit visitor: Visitor) { @answered.visit(edit visitor) }
 
 pub fn new(tower: Tower) -> SharedState<Dispatcher> {
-  shared_state.new(Dispatcher { tower }, Dispatcher.visit_tables)
+  shared_state.new(Dispatcher { bank: Bank(tower) }, Dispatcher.visit_tables)
+}
+
+spec fn picks_up(step: Step, request: Request, wait: Int) -> Bool {
+  step.call.move is :board
+    and is_trip_for(step.call.trip, request)
+    and step.call.promised == request.time + wait
 }
 
 pub fn Dispatcher.answer(edit self, id: Str, request: Request) -> Answer {
+  // A retransmitted request gets the same answer, and changes nothing.
+  claim if (old @answered).get(id) is some(earlier) {
+    identical(self, old self) and if earlier.request == request { result == earlier.answer }
+  }
+
+  // Every request that reaches the cars is remembered, and none is forgotten.
+  claim if result is :id_reused | :full {
+    identical(self, old self)
+  } else {
+    @answered.get(id) == Exchange { request, answer: result }
+  }
+
+  claim every other: Text {
+    other == id or @answered.get(other) == (old @answered).get(other)
+  }
+
+  // The wait that a new party is told is the promise that its car's plan holds.
+  claim if not (old @answered).has(id) and result is :assigned(car, wait) {
+    wait >= 0
+      and car < @bank.cars.size
+      and any step in @bank.cars[car].route.steps { picks_up(step, request, wait) }
+  }
+
   if @answered.get(id) is some(earlier) {
     return if earlier.request == request { earlier.answer } else { :id_reused }
   }
 
   if @answered.size() >= max_requests { return :full }
-  answer = decide(@tower, request)
+  answer = decide(edit @bank, request)
   @answered.put(id, Exchange { request, answer })
   answer
 }
 
-// Until cars have plans, the first one comes from the lobby for everyone.
-fn decide(tower: Tower, request: Request) -> Answer {
-  trip = request.to_trip(tower) catch flaw { return :flawed(flaw) }
-  :assigned(0, (trip.from - tower.lobby).abs() * tower.floor_ms + tower.door_open_ms)
+fn decide(edit bank: Bank, request: Request) -> Answer {
+  trip = request.to_trip(bank.tower) catch flaw { return :flawed(flaw) }
+  bank.advance(trip.time)
+  chosen = bank.assign(trip) else return :busy
+  :assigned(chosen.car, chosen.wait)
 }

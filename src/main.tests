@@ -1,4 +1,5 @@
 // These tests run the real main on a simulated network and clock.
+import tasks
 import server/scenarios { checkpoint, send_sigterm, udp_connect_to, write_bytes }
 
 with scenarios
@@ -26,6 +27,32 @@ test "an id belongs to its first request, whichever keypad sends it" {
     expect ask("ride a 0 0 13 1") == "refused a id_reused\n"
     expect ask("ride a 1 0 12 1") == "refused a id_reused\n"
     expect ask("ride a 0 0 12 1", keypad: "other") == "assigned a A 2000\n"
+  })
+}
+
+test "a retransmitted request gets the same car, and adds no passengers" {
+  with_server(["--cars", "2", "--capacity", "4"], () => {
+    for _ in 0..3 { expect ask("ride a 0 0 12 3") == "assigned a A 2000\n" }
+
+    expect ask("ride b 0 0 12 4") == "assigned b B 2000\n"
+    expect ask("ride c 0 0 12 1") == "assigned c A 5000\n"
+
+    // It's the same long after the ride is over.
+    expect ask("ride d 900000 0 12 4") == "assigned d A 2000\n"
+    expect ask("ride b 0 0 12 4") == "assigned b B 2000\n"
+    expect ask("ride e 900000 0 12 4") == "assigned e B 2000\n"
+  })
+}
+
+test "keypads that ask at once, and repeat each other, don't overfill a car" {
+  with_server(["--cars", "3", "--capacity", "4"], () => {
+    replies = simulate(only: [], () => {
+      tasks.map_index(6, i => ask("ride {i % 3} 0 0 12 3", keypad: "keypad-{i}"))
+    })
+
+    expect replies[..3] == replies[3..]
+    expect replies[..3].map(reply => copy reply["assigned 0 ".size..]).sorted()
+      == ["A 2000\n", "B 2000\n", "C 2000\n"]
   })
 }
 

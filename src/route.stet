@@ -107,3 +107,10 @@ pub fn Route.advance(edit self, now: Int) -> List<Step> {
   @start = position.moved_on(@tower, goal, now)
   begun
 }
+
+pub proof fn plans_nothing_before(route: Route, time: Int, index: Size) {
+  require route.start.opens >= time and route.start.leaves >= time and index < route.steps.size
+  claim route.steps[index].at >= time
+
+  if index > 0 { plans_nothing_before(route, time, index - 1) }
+}

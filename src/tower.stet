@@ -3,6 +3,7 @@ import cli
 
 pub type Floor = Int where -1000 <= it <= 1000
 pub type People = Int where 1 <= it <= 200
+pub type CarCount = Int where 1 <= it <= 26
 pub type Weight = Int where 1 <= it <= 100
 
 // Every time is in milliseconds, and a setting can be up to a day.
@@ -12,6 +13,7 @@ pub data Tower is cli.Cli {
   lowest_floor: Floor = 0,
   highest_floor: Floor = 20,
   lobby: Floor = 0,                // the floor where the cars start, and return when idle
+  cars: CarCount = 6,              // how many cars, lettered from A
   capacity: People = 16,           // how many people a car holds
   floor_ms: Span = 1500,           // to travel one floor
   door_open_ms: Span = 2000,       // for the doors to open

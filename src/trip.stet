@@ -13,11 +13,14 @@ pub data Trip { time: Time, from: Floor, to: Floor, people: People, wheelchairs:
 
 pub type Flaw = bad_time | no_such_floor | same_floor | bad_party | party_too_large
 
+pub spec fn is_trip_for(trip: Trip, request: Request) -> Bool {
+  (trip.time, trip.from, trip.to) == (request.time, request.from, request.to)
+    and (trip.people, trip.wheelchairs) == (request.people, request.wheelchairs)
+}
+
 pub fn Request.to_trip(self, tower: Tower) -> Trip fails Flaw {
   claim if succeeds {
-    (result.time, result.from, result.to) == (@time, @from, @to)
-      and (result.people, result.wheelchairs) == (@people, @wheelchairs)
-      and result.people <= tower.capacity
+    is_trip_for(result, self) and result.people <= tower.capacity
   }
 
   time = Time.of(@time) else fail :bad_time

@@ -1,0 +1,85 @@
+// All the cars, and the clock that the requests' times move.
+import ./car { Car, Offer, is_offer_of }
+import ./route
+import ./rules { adds_trip }
+import ./tower { Tower }
+import ./trip { Time, Trip }
+
+pub type Bank { pub readonly tower: Tower, pub readonly clock: Time, pub readonly cars: List<Car> }
+  claim @cars.size == @tower.cars
+  claim every car in @cars { car.route.tower == @tower }
+  claim every car in @cars {
+    car.route.start.opens >= @clock and car.route.start.leaves >= @clock
+  }
+
+pub fn Bank.new(tower: Tower) -> Bank {
+  Bank { tower, clock: 0, cars: List.filled(tower.cars, Car(tower)) }
+}
+
+// `now` is what's left of `was` once some steps that were due by `clock` have been done.
+pub spec fn only_loses_due_steps(was: Car, now: Car, clock: Int) -> Bool {
+  done = was.route.steps.size - now.route.steps.size
+  done >= 0
+    and now.route.steps == was.route.steps[done..]
+    and every i in 0..done { was.route.steps[i].at - was.route.tower.door_open_ms < clock }
+}
+
+// Moves every car on to `time`, unless the clock is already past it.
+pub fn Bank.advance(edit self, time: Time) {
+  claim @tower == old @tower and @clock == max(old @clock, time)
+  claim every i, car in @cars { only_loses_due_steps((old @cars)[i], car, @clock) }
+
+  @clock = max(@clock, time)
+  for i in 0..@cars.size {
+    invariant @cars.size == (old @cars).size
+    invariant every k in i..@cars.size { @cars[k] == (old @cars)[k] }
+    invariant every k in 0..i {
+      only_loses_due_steps((old @cars)[k], @cars[k], @clock)
+        and @cars[k].route.tower == @tower
+        and @cars[k].route.start.opens >= @clock
+        and @cars[k].route.start.leaves >= @clock
+    }
+
+    _ = @cars[i].advance(@clock)
+  }
+}
+
+// `pickup` and `dropoff` say where the trip went in the car's plan.
+pub data Assignment { car: Size, wait: Int, pickup: Size, dropoff: Size }
+
+// Adds the trip to the car where it costs least, or the first of those that tie. Returns none if
+// every car's plan is full.
+pub fn Bank.assign(edit self, trip: Trip) -> Assignment? {
+  require trip.people <= @tower.capacity and trip.time <= @clock
+  claim @tower == old @tower and @clock == old @clock
+  claim (result is none) == every each in old @cars { each.is_full() }
+
+  // The chosen car gains just this trip, and the wait is the one in its plan.
+  claim if result is some(chosen) {
+    was = (old @cars)[chosen.car].route
+    now = @cars[chosen.car].route
+    adds_trip(was.steps, now.steps, trip, chosen.pickup, chosen.dropoff)
+      and now.start == was.start
+      and now.steps[chosen.pickup].at == trip.time + chosen.wait
+      and trip.time + chosen.wait >= @clock
+  }
+
+  claim every i, each in @cars { result?.car == i or each == (old @cars)[i] }
+
+  var best: Offer? = none, best_car: Size = 0
+  for i, each in @cars {
+    invariant if best is some(offer) { best_car < i and is_offer_of(offer, @cars[best_car], trip) }
+    invariant (best is none) == every k in 0..i { @cars[k].is_full() }
+
+    offer = each.best_offer(trip) else continue
+    if best is some(cheapest) and cheapest.cost <= offer.cost { continue }
+    best = offer
+    best_car = i
+  }
+
+  Offer { car, pickup, dropoff, .. } = try best
+  proof route.plans_nothing_before(car.route, @clock, pickup)
+  wait = car.route.steps[pickup].at - trip.time
+  @cars[best_car] = car
+  Assignment { car: best_car, wait, pickup, dropoff }
+}
