@@ -1,0 +1,207 @@
+// Random towers and crowds, checked in two ways that share no code with the planner: by a plain
+// search that tries everything, and by an audit of what the cars went on to do.
+import random
+import ./bank { Bank }
+import ./route { Route }
+import ./step { Step }
+import ./tower { Tower }
+import ./trip { Trip }
+
+fn pick(edit rng: random.Rng, choices: [Int]) -> Int { choices[rng.below(choices.size)] }
+
+// Small numbers and zeros make for many ties, and for requests just as doors open or close.
+fn random_tower(edit rng: random.Rng) -> Tower {
+  Tower {
+    lowest_floor: -2,
+    highest_floor: 5,
+    lobby: pick(edit rng, [-2, 0, 5]),
+    cars: pick(edit rng, [1, 2, 3]),
+    capacity: pick(edit rng, [1, 3, 8]),
+    floor_ms: pick(edit rng, [1, 3]),
+    door_open_ms: pick(edit rng, [0, 2]),
+    door_hold_ms: pick(edit rng, [0, 3]),
+    door_close_ms: pick(edit rng, [0, 2]),
+    person_ms: pick(edit rng, [0, 1]),
+    wheelchair_ms: pick(edit rng, [0, 7]),
+    allowance_ms: pick(edit rng, [0, 5, 20, 1000]),
+    stop_penalty_ms: pick(edit rng, [0, 10]),
+    wait_weight: pick(edit rng, [1, 3]),
+    stay_when_idle: rng.below(2) == 0,
+  }
+}
+
+// Some of the times go backward, as they do when datagrams are reordered.
+fn random_crowd(edit rng: random.Rng, tower: Tower) -> List<Trip> {
+  var trips = List<Trip>(), time = 0
+  while trips.size < 25 {
+    from = if rng.below(2) == 0 { tower.lobby } else { rng.below(8) - 2 }
+    to = rng.below(8) - 2
+    if from == to { continue }
+    time = max(time + pick(edit rng, [0, 0, 1, 1, 2, 3, 5, 8, 40, -6]), 0)
+    people = 1 + rng.below(min(tower.capacity, 3))
+    trips.push(Trip { time, from, to, people, wheelchairs: rng.below(people + 1) * rng.below(2) })
+  }
+
+  trips
+}
+
+// A party gets on or off. It has no deadline if it's the new one.
+data Event { trip: Trip, is_boarding: Bool, deadline: Int? = none }
+
+fn Event.floor(self) -> Int {
+  if @is_boarding { @trip.from } else { @trip.to }
+}
+
+fn heading(trip: Trip) -> Int { (trip.to - trip.from).sign() }
+
+fn event_of(tower: Tower, step: Step) -> Event {
+  deadline = step.call.promised + tower.allowance_ms
+  Event { trip: step.call.trip, is_boarding: step.call.move is :board, deadline }
+}
+
+// The parties that are in a car with these events still to come.
+fn riders(events: [Event]) -> List<Trip> {
+  var aboard = List<Trip>()
+  for event in reverse events {
+    if event.is_boarding { leave(edit aboard, event.trip) } else { aboard.push(event.trip) }
+  }
+
+  aboard
+}
+
+fn leave(edit aboard: List<Trip>, trip: Trip) {
+  _ = aboard.remove(aboard.find(trip) else panic("each party gets on, and later off"))
+}
+
+fn transfer_time(tower: Tower, trip: Trip) -> Int {
+  trip.people * tower.person_ms + trip.wheelchairs * tower.wheelchair_ms
+}
+
+// Says whether the riders fit, all go one way, and would be taken that way by a move.
+fn may_carry(tower: Tower, aboard: [Trip], from: Int, to: Int) -> Bool {
+  aboard.sum(trip => trip.people) <= tower.capacity
+    and aboard.all(trip => heading(trip) == heading(aboard[0]))
+    and aboard.all(trip => (to - from) * heading(trip) >= 0 and (trip.to - to) * heading(trip) >= 0)
+}
+
+data Outcome { cost: Int, times: List<Int> }
+
+// Runs the events from where the route starts. Returns none if that breaks a rule.
+fn run(tower: Tower, route: Route, events: [Event]) -> Outcome? {
+  var floor: Int = route.start.floor, opens = route.start.opens, leaves = route.start.leaves
+  var is_open = route.start.is_open, outcome = Outcome { cost: 0, times: [] }
+  for i, event in events {
+    if not may_carry(tower, riders(events[i..]), floor, event.floor()) { return none }
+    if event.floor() != floor {
+      opens = leaves + (event.floor() - floor).abs() * tower.floor_ms + tower.door_open_ms
+      is_open = false
+    }
+
+    if event.deadline is some(deadline) and opens > deadline { return none }
+    if not is_open { outcome.cost += tower.stop_penalty_ms }
+
+    // A wait is from the request to getting on, and a ride is from then to getting off.
+    so_far = (opens - event.trip.time) * event.trip.people
+    outcome.cost += if event.is_boarding { tower.wait_weight * so_far - so_far } else { so_far }
+    outcome.times.push(opens)
+    floor = event.floor()
+    is_open = true
+    opens += transfer_time(tower, event.trip)
+    leaves = opens + tower.door_hold_ms + tower.door_close_ms
+  }
+
+  outcome
+}
+
+// At one floor, people get off before others get on, and otherwise in the order that they asked.
+fn is_out_of_turn(first: Event, second: Event) -> Bool {
+  if first.floor() != second.floor() { return false }
+  if first.is_boarding != second.is_boarding { return first.is_boarding }
+  first.deadline is none and (not first.is_boarding or heading(first.trip) == heading(second.trip))
+}
+
+// Tries every pair of places in every car, and returns the cheapest one's car and wait.
+fn plain_choice(bank: Bank, trip: Trip) -> (Int, Int) {
+  var choices = List<(Int, Int, Int)>()
+  for index, car in bank.cars {
+    events = car.route.steps.map(step => event_of(bank.tower, step))
+    before = run(bank.tower, car.route, events) else panic("the plan keeps the rules")
+    for pickup in 0..=events.size {
+      // A party can't jump the line even if the car comes back for the one that it passed.
+      boarding = Event { trip, is_boarding: true }
+      if pickup < events.size and is_out_of_turn(boarding, events[pickup]) { continue }
+      for dropoff in pickup..=events.size {
+        var tried = copy events
+        tried.insert(dropoff, Event { trip, is_boarding: false })
+        tried.insert(pickup, boarding)
+        if List.filled_by(tried.size - 1, i => i).any(i => is_out_of_turn(tried[i], tried[i + 1])) {
+          continue
+        }
+
+        after = run(bank.tower, car.route, tried) else continue
+        choices.push((after.cost - before.cost, index, after.times[pickup] - trip.time))
+      }
+    }
+  }
+
+  (_, car, wait) = choices.min_by(choice => choice.0) else panic("a party can always go last")
+  (car, wait)
+}
+
+test "the search finds what trying everything does" (seed: u64) {
+  var rng = random.new(seed)
+  var bank = Bank(random_tower(edit rng))
+  for trip in random_crowd(edit rng, bank.tower) {
+    bank.advance(trip.time)
+    expected = plain_choice(bank, trip)
+    chosen = bank.assign(trip) else panic("the cars have room")
+    expect (chosen.car, chosen.wait) == expected
+  }
+}
+
+// The steps that one car has done, and what its parties were first planned.
+data Journal { done: List<Step> = [], told: List<(Event, Int)> = [] }
+
+fn advance_and_record(edit bank: Bank, edit journals: List<Journal>, time: Int) {
+  plans = bank.cars.map(car => copy car.route.steps)
+  bank.advance(time)
+  for i, plan in plans {
+    journals[i].done.extend(plan[..plan.size - bank.cars[i].route.steps.size])
+  }
+}
+
+fn audit(tower: Tower, take journal: Journal) {
+  var aboard = List<Trip>(), floor: Int = tower.lobby, free_at = 0, door_time = 0
+  for step in journal.done {
+    event = Event { trip: step.call.trip, is_boarding: step.call.move is :board }
+    expect may_carry(tower, aboard, floor, event.floor())
+    travel = door_time + (event.floor() - floor).abs() * tower.floor_ms + tower.door_open_ms
+    expect step.at >= if event.floor() == floor { free_at } else { free_at + travel }
+
+    promise = journal.told.find((event, step.call.promised)) else panic("a party is extra")
+    (_, first_planned) = journal.told.remove(promise)
+    expect first_planned <= step.at <= first_planned + tower.allowance_ms
+
+    if event.is_boarding { aboard.push(event.trip) } else { leave(edit aboard, event.trip) }
+    floor = event.floor()
+    free_at = step.at + transfer_time(tower, event.trip)
+    door_time = tower.door_hold_ms + tower.door_close_ms
+  }
+
+  expect aboard.is_empty() and journal.told.is_empty()
+}
+
+test "what the cars go on to do is possible, and keeps every promise" (seed: u64) {
+  var rng = random.new(seed)
+  var bank = Bank(random_tower(edit rng)), journals = List.filled(bank.cars.size, Journal {})
+  for trip in random_crowd(edit rng, bank.tower) {
+    advance_and_record(edit bank, edit journals, trip.time)
+    chosen = bank.assign(trip) else panic("the cars have room")
+    arrival = bank.cars[chosen.car].route.steps[chosen.dropoff + 1].at
+    journals[chosen.car].told.push((Event { trip, is_boarding: true }, trip.time + chosen.wait))
+    journals[chosen.car].told.push((Event { trip, is_boarding: false }, arrival))
+  }
+
+  advance_and_record(edit bank, edit journals, 1_000_000)
+  for journal in journals { audit(bank.tower, journal) }
+}
