@@ -2,6 +2,7 @@
 import ./car { Car, Offer, is_offer_of }
 import ./route
 import ./rules { adds_trip }
+import ./step { Step }
 import ./tower { Tower }
 import ./trip { Time, Trip }
 
@@ -24,12 +25,14 @@ pub spec fn only_loses_due_steps(was: Car, now: Car, clock: Int) -> Bool {
     and every i in 0..done { was.route.steps[i].at - was.route.tower.door_open_ms < clock }
 }
 
-// Moves every car on to `time`, unless the clock is already past it.
-pub fn Bank.advance(edit self, time: Time) {
+// Moves every car on to `time`, unless the clock is already past it. Returns the steps that they
+// did on the way.
+pub fn Bank.advance(edit self, time: Time) -> List<Step> {
   claim @tower == old @tower and @clock == max(old @clock, time)
   claim every i, car in @cars { only_loses_due_steps((old @cars)[i], car, @clock) }
 
   @clock = max(@clock, time)
+  var done = List<Step>()
   for i in 0..@cars.size {
     invariant @cars.size == (old @cars).size
     invariant every k in i..@cars.size { @cars[k] == (old @cars)[k] }
@@ -40,8 +43,10 @@ pub fn Bank.advance(edit self, time: Time) {
         and @cars[k].route.start.leaves >= @clock
     }
 
-    _ = @cars[i].advance(@clock)
+    done.append(@cars[i].advance(@clock))
   }
+
+  done
 }
 
 // `pickup` and `dropoff` say where the trip went in the car's plan.

@@ -4,7 +4,7 @@ import ./helpers { party, small }
 fn dispatch(trips: [Trip], tower: Tower = Tower { ..small, cars: 2 }) -> List<(Int, Int)> {
   var bank = Bank(tower), answers = List<(Int, Int)>()
   for trip in trips {
-    bank.advance(trip.time)
+    _ = bank.advance(trip.time)
     chosen = bank.assign(trip) else panic("the cars have room")
     answers.push((chosen.car, chosen.wait))
   }

@@ -152,7 +152,7 @@ test "the search finds what trying everything does" (seed: u64) {
   var rng = random.new(seed)
   var bank = Bank(random_tower(edit rng))
   for trip in random_crowd(edit rng, bank.tower) {
-    bank.advance(trip.time)
+    _ = bank.advance(trip.time)
     expected = plain_choice(bank, trip)
     chosen = bank.assign(trip) else panic("the cars have room")
     expect (chosen.car, chosen.wait) == expected
@@ -164,7 +164,7 @@ data Journal { done: List<Step> = [], told: List<(Event, Int)> = [] }
 
 fn advance_and_record(edit bank: Bank, edit journals: List<Journal>, time: Int) {
   plans = bank.cars.map(car => copy car.route.steps)
-  bank.advance(time)
+  _ = bank.advance(time)
   for i, plan in plans {
     journals[i].done.extend(plan[..plan.size - bank.cars[i].route.steps.size])
   }

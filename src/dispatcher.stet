@@ -2,6 +2,7 @@
 import shared_state { SharedState, Table, Visitor }
 import ./bank { Bank }
 import ./step { Step }
+import ./tally { Tally }
 import ./tower { Tower }
 import ./trip { Flaw, Request, is_trip_for }
 
@@ -14,7 +15,12 @@ pub type Answer = assigned(car: Size, wait: Int) | flawed(Flaw) | busy | id_reus
 
 data Exchange { request: Request, answer: Answer }
 
-pub type Dispatcher { bank: Bank, answered: Table<Text, Exchange> = Table() }
+pub type Dispatcher {
+  bank: Bank,
+  answered: Table<Text, Exchange> = Table(),
+  done: Tally = Tally.new(),  // the steps that have left the cars' plans
+  refused: Int = 0,
+}
   claim @answered.size() <= max_requests
 
 fn Dispatcher.visit_tables(edit self, edit visitor: Visitor) { @answered.visit(edit visitor) }
@@ -58,14 +64,25 @@ pub fn Dispatcher.answer(edit self, id: Str, request: Request) -> Answer {
   }
 
   if @answered.size() >= max_requests { return :full }
-  answer = decide(edit @bank, request)
+  answer = decide(edit @bank, edit @done, request)
+  if answer is not :assigned(_, _) { @refused += 1 }
   @answered.put(id, Exchange { request, answer })
   answer
 }
 
-fn decide(edit bank: Bank, request: Request) -> Answer {
+fn decide(edit bank: Bank, edit done: Tally, request: Request) -> Answer {
   trip = request.to_trip(bank.tower) catch flaw { return :flawed(flaw) }
-  bank.advance(trip.time)
+  done.add(bank.advance(trip.time))
   chosen = bank.assign(trip) else return :busy
   :assigned(chosen.car, chosen.wait)
+}
+
+pub data Report { tally: Tally, refused: Int }
+
+// Covers every party so far. Those who are still waiting or riding count as they're now planned.
+pub fn Dispatcher.report(self) -> Report {
+  var tally = @done
+  for car in @bank.cars { tally.add(car.route.steps) }
+
+  Report { tally, refused: @refused }
 }

@@ -41,6 +41,7 @@ fn run_command(command: Command) -> Text {
       answer = shared_state.change(Shared, (state, _) => state.answer(id, request))
       protocol.answer_text(id, answer)
     }
+    :report => protocol.report_text(shared_state.read(Shared, state => state.report()))
     :malformed(id) => protocol.refusal_text(id, "malformed")
   }
 }

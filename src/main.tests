@@ -72,6 +72,31 @@ test "a request that can't be served is told why" {
   })
 }
 
+test "the report counts each person once, whether their ride is planned or over" {
+  with_server(["--cars", "1"], () => {
+    expect ask("report")
+      == "totals people=0 mean_wait=0 longest_wait=0 mean_journey=0 longest_delay=0 refused=0\n"
+
+    // The second party puts the first one's arrival back from 25.5 s to 39 s, and arrives at 21 s.
+    for _ in 0..2 {
+      expect ask("ride a 0 0 10 1") == "assigned a A 2000\n"
+      expect ask("ride b 0 0 5 3") == "assigned b A 3000\n"
+      expect ask("ride c 0 0 0 1") == "refused c same_floor\n"
+    }
+
+    expect ask("report")
+      == "totals people=4 mean_wait=2750 longest_wait=3000 mean_journey=25500"
+        + " longest_delay=13500 refused=1\n"
+
+    expect ask("ride d 900000 0 10 1") == "assigned d A 2000\n"
+    totals = ask("report")
+    expect totals
+      == "totals people=5 mean_wait=2600 longest_wait=3000 mean_journey=25500"
+        + " longest_delay=13500 refused=1\n"
+    expect ask(totals) == ""
+  })
+}
+
 test "a datagram that isn't a command, or is too long, gets no reply" {
   with_server([], () => {
     expect ask("refused a malformed\n") == ""

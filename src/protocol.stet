@@ -1,5 +1,5 @@
 // The text of the datagrams. README.md describes it.
-import ./dispatcher { Answer }
+import ./dispatcher { Answer, Report }
 import ./trip { Request }
 
 const max_id_size = 64
@@ -10,7 +10,7 @@ const id_bytes =
 // Stands in a reply for an id that couldn't be read.
 const unknown_id = "?"
 
-pub type Command = ride(id: Text, request: Request) | malformed(id: Text)
+pub type Command = ride(id: Text, request: Request) | report | malformed(id: Text)
 
 // Returns none for a datagram that isn't meant for this server. That includes every reply, so that
 // two servers can't be made to answer each other forever.
@@ -21,6 +21,7 @@ pub fn parse(datagram: [u8]) -> Command? {
       :ride(id, parse_request(words[2..]) else return :malformed(id))
     }
     ["ride", ..] => :malformed(unknown_id)
+    ["report"] => :report
     else => none
   }
 }
@@ -51,3 +52,10 @@ pub fn answer_text(id: Str, answer: Answer) -> Text {
 }
 
 pub fn refusal_text(id: Str, reason: Str) -> Text { "refused {id} {reason}\n" }
+
+pub fn report_text(report: Report) -> Text {
+  tally = report.tally
+  "totals people={tally.people} mean_wait={tally.mean_wait()} longest_wait={tally.longest_wait}"
+    + " mean_journey={tally.mean_journey()} longest_delay={tally.longest_delay}"
+    + " refused={report.refused}\n"
+}
