@@ -43,7 +43,8 @@ pub spec fn is_offer_of(offer: Offer, car: Car, trip: Trip) -> Bool {
     and adds_trip(car.route.steps, offer.car.route.steps, trip, offer.pickup, offer.dropoff)
 }
 
-// Returns the cheapest way to add the trip, and the earliest of those that tie.
+// Tries each place to pick the party up, and returns the cheapest, or the earliest of those that
+// tie.
 pub fn Car.best_offer(self, trip: Trip) -> Offer? {
   claim if result is some(offer) { is_offer_of(offer, self, trip) }
   claim if trip.people <= @route.tower.capacity { (result is none) == @is_full() }
@@ -58,15 +59,17 @@ pub fn Car.best_offer(self, trip: Trip) -> Offer? {
 
     if pickup < steps.size and has_turn_before(steps[pickup].call, trip) { continue }
 
+    // The car serves every step on the way or, if it has nobody else in it, may go straight to the
+    // destination. Trying the places in between as well would make the search cubic.
     last = last_dropoff(steps, trip, pickup)
-    for dropoff in pickup..last + 1 {
+    can_go_straight = pickup < last and @route.before(pickup).load == 0
+    dropoffs: List<Size> = if can_go_straight { [pickup, last] } else { [last] }
+    for tried, dropoff in dropoffs {
       invariant if best is some(offer) { is_offer_of(offer, self, trip) }
-      invariant if dropoff > pickup == steps.size and trip.people <= @route.tower.capacity {
+      invariant if tried > 0 and pickup == steps.size and trip.people <= @route.tower.capacity {
         best is not none
       }
 
-      // The car can only pass a step, and come back for it, with nobody else in it.
-      if dropoff < last and @route.before(dropoff).load > 0 { continue }
       route = @route.with_trip(trip, pickup, dropoff) else continue
       added = cost(route) - cost_now
       if best is some(offer) and offer.cost <= added { continue }

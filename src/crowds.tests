@@ -120,6 +120,15 @@ fn is_out_of_turn(first: Event, second: Event) -> Bool {
   first.deadline is none and (not first.is_boarding or heading(first.trip) == heading(second.trip))
 }
 
+// Says whether a car that drops the party off here goes past the next event, which was on its way.
+// It may only do that by going straight from the pickup.
+fn passes_next(events: [Event], trip: Trip, dropoff: Size) -> Bool {
+  next = events.get(dropoff) else return false
+  heading(next.trip) == heading(trip)
+    and (next.floor() - events[dropoff - 1].floor()) * heading(trip) >= 0
+    and (trip.to - next.floor()) * heading(trip) > 0
+}
+
 // Tries every pair of places in every car, and returns the cheapest one's car and wait.
 fn plain_choice(bank: Bank, trip: Trip) -> (Int, Int) {
   var choices = List<(Int, Int, Int)>()
@@ -131,6 +140,7 @@ fn plain_choice(bank: Bank, trip: Trip) -> (Int, Int) {
       boarding = Event { trip, is_boarding: true }
       if pickup < events.size and is_out_of_turn(boarding, events[pickup]) { continue }
       for dropoff in pickup..=events.size {
+        if dropoff > pickup and passes_next(events, trip, dropoff) { continue }
         var tried = copy events
         tried.insert(dropoff, Event { trip, is_boarding: false })
         tried.insert(pickup, boarding)

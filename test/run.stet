@@ -26,8 +26,49 @@ fn with_server(flags: List<Text>, use: fn(net.Socket)) {
   if exec.stop(server, :term, 10s) is not :exited(0) { panic("the server didn't stop cleanly") }
 }
 
+fn ask_for(socket: net.Socket, text: Str, start: Str) -> Text {
+  reply = ask(socket, text)
+  if not reply.starts_with(start) { panic("{text} got {reply}") }
+  reply
+}
+
+// The server has room for a million requests, and still knows the first when it's full.
+fn fill_memory(socket: net.Socket) {
+  first = ask_for(socket, "ride first 0 0 12 1", "assigned first A 2000\n")
+  for i in 1..1_000_000 {
+    _ = ask_for(socket, "ride {i.zero_pad(64)} {i * 20_000} 0 {1 + i * 7 % 20} 1", "assigned")
+  }
+
+  _ = ask_for(socket, "ride extra 0 0 12 1", "refused extra full\n")
+  _ = ask_for(socket, "ride first 0 0 12 1", first)
+  _ = ask_for(socket, "report", "totals people=1000000 ")
+}
+
+// Everyone comes at once, until each of the 26 cars has 500 parties.
+fn fill_plans(socket: net.Socket) {
+  for i in 0..13_000 {
+    _ = ask_for(socket, "ride {i} 0 0 {1 + i * 7 % 20} 1", "assigned")
+  }
+
+  _ = ask_for(socket, "ride extra 0 0 12 1", "refused extra busy\n")
+}
+
+// The slowest search: every step is on the new party's way, and no delay is too long.
+fn search_longest_sweep(socket: net.Socket) {
+  for i in 0..499 {
+    _ = ask_for(socket, "ride {i} 0 {2 * i} {2 * i + 1} 1", "assigned")
+  }
+
+  started = Clock.monotonic()
+  _ = ask_for(socket, "ride long 0 0 1000 1", "assigned")
+  if Clock.monotonic() - started > 1s { panic("the search took over a second") }
+}
+
 fn main() {
-  with_server([], socket => {
-    if ask(socket, "ride a 0 0 12 1") != "assigned a A 2000\n" { panic("wrong answer") }
-  })
+  with_server(["--cars", "26"], socket => fill_plans(socket))
+  with_server(
+    ["--cars", "1", "--highest-floor", "1000", "--allowance-ms", "86400000"],
+    socket => search_longest_sweep(socket),
+  )
+  with_server([], socket => fill_memory(socket))
 }
