@@ -8,6 +8,7 @@ pub type Weight = Int where 1 <= it <= 100
 
 // Every time is in milliseconds, and a setting can be up to a day.
 pub type Span = Int where 0 <= it <= 86_400_000
+pub type NonzeroSpan = Span where it >= 1
 
 pub data Tower is cli.Cli {
   lowest_floor: Floor = 0,
@@ -15,7 +16,7 @@ pub data Tower is cli.Cli {
   lobby: Floor = 0,                // the floor where the cars start, and return when idle
   cars: CarCount = 6,              // how many cars, lettered from A
   capacity: People = 16,           // how many people a car holds
-  floor_ms: Span = 1500,           // to travel one floor
+  floor_ms: NonzeroSpan = 1500,    // to travel one floor
   door_open_ms: Span = 2000,       // for the doors to open
   door_hold_ms: Span = 3000,       // that the doors stay open after the last person
   door_close_ms: Span = 2500,      // for the doors to close
@@ -27,7 +28,6 @@ pub data Tower is cli.Cli {
   stay_when_idle: Bool = false,    // leave an idle car where it is
 }
   where lowest_floor <= lobby <= highest_floor,
-    "--lobby must be between --lowest-floor and --highest-floor",
-    floor_ms > 0, "--floor-ms must be at least 1"
+    "--lobby must be between --lowest-floor and --highest-floor"
 
 pub fn Tower.has_floor(self, floor: Int) -> Bool { @lowest_floor <= floor <= @highest_floor }
