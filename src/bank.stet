@@ -34,13 +34,16 @@ pub fn Bank.advance(edit self, time: Time) -> List<Step> {
   @clock = max(@clock, time)
   var done = List<Step>()
   for i in 0..@cars.size {
-    invariant @cars.size == (old @cars).size
-    invariant every k in i..@cars.size { @cars[k] == (old @cars)[k] }
-    invariant every k in 0..i {
-      only_loses_due_steps((old @cars)[k], @cars[k], @clock)
-        and @cars[k].route.tower == @tower
-        and @cars[k].route.start.opens >= @clock
-        and @cars[k].route.start.leaves >= @clock
+    // The cars before `i` have reached the clock, and the rest haven't been touched.
+    invariant @cars.size == (old @cars).size and every k in 0..@cars.size {
+      if k < i {
+        only_loses_due_steps((old @cars)[k], @cars[k], @clock)
+          and @cars[k].route.tower == @tower
+          and @cars[k].route.start.opens >= @clock
+          and @cars[k].route.start.leaves >= @clock
+      } else {
+        @cars[k] == (old @cars)[k]
+      }
     }
 
     done.append(@cars[i].advance(@clock))
@@ -73,6 +76,7 @@ pub fn Bank.assign(edit self, trip: Trip) -> Assignment? {
 
   var best: Offer? = none, best_car: Size = 0
   for i, each in @cars {
+    // The best offer so far is `best_car`'s, and there's one unless all those cars were full.
     invariant if best is some(offer) { best_car < i and is_offer_of(offer, @cars[best_car], trip) }
     invariant (best is none) == every k in 0..i { @cars[k].is_full() }
 

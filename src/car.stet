@@ -55,7 +55,6 @@ pub fn Car.best_offer(self, trip: Trip) -> Offer? {
   var best: Offer? = none
   for pickup in 0..steps.size + 1 {
     invariant if best is some(offer) { is_offer_of(offer, self, trip) }
-    invariant if pickup > steps.size and trip.people <= @route.tower.capacity { best is not none }
 
     if pickup < steps.size and has_turn_before(steps[pickup].call, trip) { continue }
 
@@ -64,12 +63,7 @@ pub fn Car.best_offer(self, trip: Trip) -> Offer? {
     last = last_dropoff(steps, trip, pickup)
     can_go_straight = pickup < last and @route.before(pickup).load == 0
     dropoffs: List<Size> = if can_go_straight { [pickup, last] } else { [last] }
-    for tried, dropoff in dropoffs {
-      invariant if best is some(offer) { is_offer_of(offer, self, trip) }
-      invariant if tried > 0 and pickup == steps.size and trip.people <= @route.tower.capacity {
-        best is not none
-      }
-
+    for dropoff in dropoffs {
       route = @route.with_trip(trip, pickup, dropoff) else continue
       added = cost(route) - cost_now
       if best is some(offer) and offer.cost <= added { continue }

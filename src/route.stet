@@ -63,9 +63,7 @@ pub fn Route.with_trip(self, trip: Trip, pickup: Size, dropoff: Size) -> Route? 
   var rest = Route { tower: @tower, start: @before(pickup) }
   if not rest.push_new(trip, :board) { return none }
   for i in pickup..dropoff {
-    invariant rest.tower == @tower and rest.start == @before(pickup)
     invariant rest.steps.size == i - pickup + 1 and rest.end().load == @before(i).load + trip.people
-    invariant rules.is_new_promise(rest.steps[0], trip, :board)
     invariant every k in pickup..i { rest.steps[k - pickup + 1].call == @steps[k].call }
 
     if not rest.push(@steps[i].call) { return none }
@@ -73,11 +71,8 @@ pub fn Route.with_trip(self, trip: Trip, pickup: Size, dropoff: Size) -> Route? 
 
   if not rest.push_new(trip, :alight) { return none }
   for i in dropoff..@steps.size {
-    invariant rest.tower == @tower and rest.start == @before(pickup)
     invariant rest.steps.size == i - pickup + 2 and rest.end().load == @before(i).load
     invariant rules.is_new_promise(rest.steps[0], trip, :board)
-    invariant rules.is_new_promise(rest.steps[dropoff - pickup + 1], trip, :alight)
-    invariant every k in pickup..dropoff { rest.steps[k - pickup + 1].call == @steps[k].call }
     invariant every k in dropoff..i { rest.steps[k - pickup + 2].call == @steps[k].call }
 
     if not rest.push(@steps[i].call) { return none }
