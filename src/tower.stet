@@ -8,7 +8,7 @@ pub type Weight = Int where 1 <= it <= 100
 
 // Every time is in milliseconds, and a setting can be up to a day.
 pub type Span = Int where 0 <= it <= 86_400_000
-pub type NonzeroSpan = Span where it >= 1
+pub type NonzeroSpan = Int where 1 <= it <= 86_400_000
 
 pub data Tower is cli.Cli {
   lowest_floor: Floor = 0,
