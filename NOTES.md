@@ -22,3 +22,22 @@
 5. A plan can really be run: it leaves time for travel, doors, boarding and wheelchairs, and puts
    nothing new in the past.
 6. I'm never carried away from my destination.
+
+## Other rules
+- A request whose time is before the latest one is planned from that latest time. Its wait still
+  counts from its own.
+- A request that's refused as making no sense doesn't move the clock.
+- A refusal is repeated just as a car is, so a corrected request needs a new id. Only a `malformed`
+  line leaves its id free.
+- A request with a known id but another time is `id_reused`, and isn't a retransmission.
+- A datagram that's too long, or isn't one of the two commands, gets no reply.
+- A tie goes to the earliest letter, and then to the earliest place in that car's plan.
+- At a stop, people get off and then get on, each in the order that they asked. A new party may
+  still fill a gap in an earlier trip than that of a party that asked before it.
+- A car with people in it only takes on those who are going its way. A new party either rides
+  through every planned stop on its way, or goes straight to its floor in a car that was empty.
+- A party walks in while the doors are held, and has them reopened if they're closing.
+- Cars travel at a constant speed. A moving one can be stopped at the next floor that it reaches.
+- A step can't be put off once it's less than the doors' opening time away.
+- The report counts people and not parties, rounds its means down, and takes unfinished rides as
+  they're now planned. Its `refused` counts requests, apart from `malformed`, `id_reused` and `full`.

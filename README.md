@@ -1,3 +1,82 @@
 # Lobby elevator assignment
 
-A UDP server that answers a floor request with a car's letter and the expected wait.
+A UDP server that answers a keypad's request with a car's letter and the expected wait. It groups
+riders by destination, and protects those who are already waiting. Its only clock is the times in
+the requests, so a recorded morning replays in moments, and always gets the same answers.
+
+## Running it
+
+    stet build
+    tmp/main serve --listen 127.0.0.1:9000 --cars 6 --allowance-ms 30000
+
+Then replay a recording from another terminal. This one is made up:
+
+    $ examples/replay.sh 127.0.0.1 9000 < examples/morning.txt | tail -2
+    assigned floor9-2 D 6247
+    totals people=273 mean_wait=24598 longest_wait=84303 mean_journey=60853 longest_delay=30000 refused=0
+
+To try other settings, stop the server and start it again. It keeps nothing between runs.
+`tmp/main serve --help` lists the settings: the floors, the cars and their capacity, the times for
+travel, doors, people and wheelchairs, and these for dispatch.
+
+| Setting | Default | What it does |
+|-|-|-|
+| `--allowance-ms` | 30000 | The most that later requests may delay a party's pickup or arrival, in total |
+| `--stop-penalty-ms` | 10000 | What one more stop costs, as a delay to one person. More means more grouping |
+| `--wait-weight` | 1 | How many times as much waiting costs as riding |
+| `--stay-when-idle` | off | Leaves an idle car where it is. Otherwise it returns to the lobby |
+
+The server tries the trip at each place in each car's plan, and takes the one that adds the least
+to everyone's waiting and riding time and to the penalties for stops.
+
+It doesn't check who is asking, and a report is larger than its request, so listen only on a
+network that you trust.
+
+## The protocol
+
+Each datagram is one line of text, of up to 512 bytes. All times are in milliseconds.
+
+| Request | Reply |
+|-|-|
+| `ride ID TIME FROM TO PEOPLE [WHEELCHAIRS]` | `assigned ID CAR WAIT` or `refused ID REASON` |
+| `report` | `totals people=… mean_wait=… longest_wait=… mean_journey=… longest_delay=… refused=…` |
+
+- ID is unique to the request, and has up to 64 letters, digits and `-_.:`. A keypad that hears
+  nothing sends the same line again.
+- TIME is from 0 to 10^15, counted from midnight, 1970 or anything else.
+- WHEELCHAIRS is how many of the PEOPLE use one.
+- WAIT is from TIME until the party starts to get on. A journey lasts until it starts to get off,
+  and a delay is how much later than first planned it does either.
+
+| Reason | Meaning |
+|-|-|
+| `malformed` | The line can't be read. If its id can't be, the reply has `?` there |
+| `bad_time`, `no_such_floor`, `same_floor` | The time or a floor is out of range, or the trip goes nowhere |
+| `bad_party`, `party_too_large` | The numbers of people and wheelchairs make no sense, or don't fit in a car |
+| `id_reused` | A different request had this id |
+| `busy` | Every car's plan is full, at about 500 parties. Ask later, with a new id |
+| `full` | The server has answered a million requests, which take about 170 MB. Restart it |
+
+## What's proved, and what's tested
+
+Proved, for all settings and requests:
+- No car is planned over capacity at any point, counting heads from the parties in its plan.
+- No pickup or dropoff is planned later than it first was, plus the allowance. An assignment adds
+  one pickup and a later dropoff to one car, and keeps every other party's steps and promises.
+  Moving the clock only removes steps that have come due.
+- A retransmitted request gets the same answer and changes nothing, and no answer is forgotten.
+- The wait in an answer is the one in that car's plan, and the pickup isn't in the past.
+- Every step leaves time for travel, doors, people and wheelchairs, and a car with anyone in it
+  never turns around.
+- A trip that fits in a car is assigned, unless every car's plan is full.
+
+Only tested:
+- That the cheapest place is chosen, and the order of parties at a stop. Random crowds are compared
+  with a plain search, and what the cars go on to do is audited against the rules.
+- Where a car is between its stops, beyond that it never travels too fast.
+- Which requests are refused as making no sense, the report's figures, the text of the datagrams
+  and the socket, including keypads that ask at once.
+- The built server at its limits: 26 full plans, the slowest search, and a million requests.
+
+Arithmetic is checked for overflow at run time. If a request did hit a bug like that, it would be
+logged, get no reply and change nothing.
