@@ -38,6 +38,6 @@
   through every planned stop on its way, or goes straight to its floor in a car that was empty.
 - A party walks in while the doors are held, and has them reopened if they're closing.
 - Cars travel at a constant speed. A moving one can be stopped at the next floor that it reaches.
-- A step can't be put off once it's less than the doors' opening time away.
+- A pickup or a dropoff can't be put off once it's less than the doors' opening time away.
 - The report counts people and not parties, rounds its means down, and takes unfinished rides as
   they're now planned. Its `refused` counts requests, apart from `malformed`, `id_reused` and `full`.

@@ -62,20 +62,21 @@ Each datagram is one line of text, of up to 512 bytes. All times are in millisec
 Proved, for all settings and requests:
 - No car is planned over capacity at any point, counting heads from the parties in its plan.
 - No pickup or dropoff is planned later than it first was, plus the allowance. An assignment adds
-  one pickup and a later dropoff to one car, and keeps every other party's steps and promises.
-  Moving the clock only removes steps that have come due.
+  one pickup and a later dropoff to one car, drops nobody, and changes nobody's first planned times.
+  Moving the clock only removes pickups and dropoffs that have come due.
 - A retransmitted request gets the same answer and changes nothing, and no answer is forgotten.
 - The wait in an answer is the one in that car's plan, and the pickup isn't in the past.
-- Every step leaves time for travel, doors, people and wheelchairs, and a car with anyone in it
+- Every plan leaves time for travel, doors, people and wheelchairs, and a car with anyone in it
   never turns around.
-- A trip that fits in a car is assigned, unless every car's plan is full.
+- The search finds a place for any party that fits in a car, except if every car's plan is full.
 
 Only tested:
 - That the cheapest place is chosen, and the order of parties at a stop. Random crowds are compared
   with a plain search, and what the cars go on to do is audited against the rules.
 - Where a car is between its stops, beyond that it never travels too fast.
-- Which requests are refused as making no sense, the report's figures, the text of the datagrams
-  and the socket, including keypads that ask at once.
+- Which requests are refused, when a plan counts as full, and that a new request is assigned just
+  once.
+- The report's figures, the text of the datagrams and the socket, including keypads that ask at once.
 - The built server at its limits: 26 full plans, the slowest search, and a million requests.
 
 Arithmetic is checked for overflow at run time. If a request did hit a bug like that, it would be
