@@ -1,7 +1,7 @@
 // All the cars, and the clock that the requests' times move.
 import ./car { Car, Offer, is_offer_of }
 import ./route
-import ./rules { adds_trip }
+import ./rules { adds_trip, can_reach, position_before }
 import ./step { Step }
 import ./tower { Tower }
 import ./trip { Time, Trip }
@@ -17,12 +17,19 @@ pub fn Bank.new(tower: Tower) -> Bank {
   Bank { tower, clock: 0, cars: List.filled(tower.cars, Car(tower)) }
 }
 
+// The first `done` steps of `was` were due by `clock`, and the car has had time to get from the
+// last of them to where `now` starts.
+pub spec fn has_done(was: Car, now: Car, done: Int, clock: Int) -> Bool {
+  route = was.route
+  0 <= done <= route.steps.size
+    and (every i in 0..done { route.steps[i].at - route.tower.door_open_ms < clock })
+    and can_reach(route.tower, position_before(route.start, route.steps, done), now.route.start)
+}
+
 // `now` is what's left of `was` once some steps that were due by `clock` have been done.
 pub spec fn only_loses_due_steps(was: Car, now: Car, clock: Int) -> Bool {
   done = was.route.steps.size - now.route.steps.size
-  done >= 0
-    and now.route.steps == was.route.steps[done..]
-    and every i in 0..done { was.route.steps[i].at - was.route.tower.door_open_ms < clock }
+  has_done(was, now, done, clock) and now.route.steps == was.route.steps[done..]
 }
 
 // Moves every car on to `time`, unless the clock is already past it. Returns the steps that they

@@ -1,6 +1,8 @@
 // The server's state. It answers each request once, and gives that answer again when it's repeated.
 import shared_state { SharedState, Table, Visitor }
-import ./bank { Bank }
+import ./bank { Bank, has_done, only_loses_due_steps }
+import ./car { Car }
+import ./rules { adds_trip }
 import ./step { Step }
 import ./tally { Tally }
 import ./tower { Tower }
@@ -35,6 +37,34 @@ spec fn picks_up(step: Step, request: Request, wait: Int) -> Bool {
     and step.call.promised == request.time + wait
 }
 
+// `now` is what's left of `was` at `clock`, with one pickup and one dropoff more. They're for the
+// request's party, which gets on after `wait`.
+spec fn gains_party(was: Car, now: Car, clock: Int, request: Request, wait: Int) -> Bool {
+  steps = now.route.steps
+  done = was.route.steps.size + 2 - steps.size
+  has_done(was, now, done, clock) and any pickup in 0..steps.size {
+    picks_up(steps[pickup], request, wait) and any dropoff in 0..steps.size {
+      adds_trip(was.route.steps[done..], steps, steps[pickup].call.trip, pickup, dropoff)
+    }
+  }
+}
+
+// All that a new request may do to the cars. One that makes sense moves the clock on to its time,
+// and adds its party to the car that the answer names, if there is one.
+spec fn carries_out(was: Bank, now: Bank, request: Request, answer: Answer) -> Bool {
+  if answer is :flawed(_) | :id_reused | :full { return now == was }
+  now.tower == was.tower
+    and now.clock == max(was.clock, request.time)
+    and now.cars.size == was.cars.size
+    and every i in 0..now.cars.size {
+      if answer is :assigned(car, wait) and car == i {
+        gains_party(was.cars[i], now.cars[i], now.clock, request, wait)
+      } else {
+        only_loses_due_steps(was.cars[i], now.cars[i], now.clock)
+      }
+    }
+}
+
 pub fn Dispatcher.answer(edit self, id: Str, request: Request) -> Answer {
   // A retransmitted request gets the same answer, and changes nothing.
   claim if (old @answered).get(id) is some(earlier) {
@@ -58,6 +88,9 @@ pub fn Dispatcher.answer(edit self, id: Str, request: Request) -> Answer {
       and car < @bank.cars.size
       and any step in @bank.cars[car].route.steps { picks_up(step, request, wait) }
   }
+
+  // A new party is added once, and nobody else is dropped, moved or promised another time.
+  claim if not (old @answered).has(id) { carries_out(old @bank, @bank, request, result) }
 
   if @answered.get(id) is some(earlier) {
     return if earlier.request == request { earlier.answer } else { :id_reused }

@@ -19,3 +19,13 @@ test "a request that makes no sense doesn't move the clock" {
     == :flawed(:same_floor)
   expect dispatcher.answer("b", Request { time: 0, from: 0, to: 3, people: 1 }) == :assigned(0, 200)
 }
+
+test "a request from long before the clock waits its turn behind those in the plan" {
+  var dispatcher = with_one_car()
+  request = Request { time: 3_600_000, from: 0, to: 3, people: 4 }
+  expect dispatcher.answer("now", request) == :assigned(0, 200)
+
+  // The car is back for it after two stops of 1040 ms and six floors.
+  expect dispatcher.answer("old", Request { ..request, time: 0 }) == :assigned(0, 3_608_280)
+  expect dispatcher.report().tally.people == 8
+}
