@@ -68,6 +68,7 @@ pub fn Bank.assign(edit self, trip: Trip) -> Assignment? {
   require trip.people <= @tower.capacity and trip.time <= @clock
   claim @tower == old @tower and @clock == old @clock
   claim (result is none) == every each in old @cars { each.is_full() }
+  claim if result is some(chosen) { chosen.car < @cars.size }
 
   // The chosen car gains just this trip, and the wait is the one in its plan.
   claim if result is some(chosen) {

@@ -31,7 +31,12 @@ proof fn load_is_head_count(car: Car, done: Size) {
   if done < car.route.steps.size { load_is_head_count(car, done + 1) }
 }
 
-pub fn Car.is_full(self) -> Bool { @route.steps.size + 2 > max_steps }
+pub fn Car.is_full(self) -> Bool {
+  // It has room for a 500th party's pickup and dropoff, and no more.
+  claim result == (@route.steps.size > 2 * 499)
+
+  @route.steps.size + 2 > max_steps
+}
 
 pub fn Car.advance(edit self, now: Int) -> List<Step> { @route.advance(now) }
 

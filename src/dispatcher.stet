@@ -6,7 +6,7 @@ import ./rules { adds_trip }
 import ./step { Step }
 import ./tally { Tally }
 import ./tower { Tower }
-import ./trip { Flaw, Request, is_trip_for }
+import ./trip { Flaw, Request, has_flaw, is_trip_for, makes_sense }
 
 // An answer is never forgotten, since a late copy of its request would then be a second party.
 const max_requests = 1_000_000
@@ -65,10 +65,21 @@ spec fn carries_out(was: Bank, now: Bank, request: Request, answer: Answer) -> B
     }
 }
 
+// The answer is the one that the request deserves from the cars, which are as it leaves them.
+spec fn is_fair(bank: Bank, request: Request, answer: Answer) -> Bool {
+  match answer {
+    :assigned(_, _) => makes_sense(request, bank.tower)
+    :flawed(flaw) => has_flaw(request, bank.tower, flaw)
+    :busy => makes_sense(request, bank.tower) and every car in bank.cars { car.is_full() }
+    :id_reused | :full => false
+  }
+}
+
 pub fn Dispatcher.answer(edit self, id: Str, request: Request) -> Answer {
   // A retransmitted request gets the same answer, and changes nothing.
   claim if (old @answered).get(id) is some(earlier) {
-    identical(self, old self) and if earlier.request == request { result == earlier.answer }
+    identical(self, old self)
+      and result == if earlier.request == request { earlier.answer } else { :id_reused }
   }
 
   // Every request that reaches the cars is remembered, and none is forgotten.
@@ -89,6 +100,15 @@ pub fn Dispatcher.answer(edit self, id: Str, request: Request) -> Answer {
       and any step in @bank.cars[car].route.steps { picks_up(step, request, wait) }
   }
 
+  // A new request is only refused for a reason that's true, so any other gets a car.
+  claim if not (old @answered).has(id) {
+    if (old @answered).size() < 1_000_000 {
+      is_fair(@bank, request, result)
+    } else {
+      result is :full
+    }
+  }
+
   // A new party is added once, and nobody else is dropped, moved or promised another time.
   claim if not (old @answered).has(id) { carries_out(old @bank, @bank, request, result) }
 
@@ -104,6 +124,8 @@ pub fn Dispatcher.answer(edit self, id: Str, request: Request) -> Answer {
 }
 
 fn decide(edit bank: Bank, edit done: Tally, request: Request) -> Answer {
+  claim is_fair(bank, request, result) and carries_out(old bank, bank, request, result)
+
   trip = request.to_trip(bank.tower) catch flaw { return :flawed(flaw) }
   done.add(bank.advance(trip.time))
   chosen = bank.assign(trip) else return :busy

@@ -18,7 +18,27 @@ pub spec fn is_trip_for(trip: Trip, request: Request) -> Bool {
     and (trip.people, trip.wheelchairs) == (request.people, request.wheelchairs)
 }
 
+pub spec fn has_flaw(request: Request, tower: Tower, flaw: Flaw) -> Bool {
+  match flaw {
+    :bad_time => not (0 <= request.time <= 1_000_000_000_000_000)
+    :no_such_floor => min(request.from, request.to) < tower.lowest_floor
+      or max(request.from, request.to) > tower.highest_floor
+    :same_floor => request.from == request.to
+    :bad_party => not (request.people >= 1 and 0 <= request.wheelchairs <= request.people)
+    :party_too_large => request.people > tower.capacity
+  }
+}
+
+pub spec fn makes_sense(request: Request, tower: Tower) -> Bool {
+  every flaw: Flaw { not has_flaw(request, tower, flaw) }
+}
+
 pub fn Request.to_trip(self, tower: Tower) -> Trip fails Flaw {
+  claim if succeeds { makes_sense(self, tower) }
+  claim every flaw: Flaw {
+    if fails flaw { has_flaw(self, tower, flaw) }
+  }
+
   claim if succeeds {
     is_trip_for(result, self) and result.people <= tower.capacity
   }
