@@ -1,7 +1,7 @@
 // All the cars, and the clock that the requests' times move.
 import ./car { Car, Offer, is_offer_of }
 import ./route
-import ./rules { adds_trip, can_reach, position_before }
+import ./rules { adds_trip, can_reach, people_picked_up, position_before }
 import ./step { Step }
 import ./tower { Tower }
 import ./trip { Time, Trip }
@@ -32,11 +32,16 @@ pub spec fn only_loses_due_steps(was: Car, now: Car, clock: Int) -> Bool {
   has_done(was, now, done, clock) and now.route.steps == was.route.steps[done..]
 }
 
+pub spec fn people_waiting(cars: [Car]) -> Int {
+  cars.sum(car => people_picked_up(car.route.steps))
+}
+
 // Moves every car on to `time`, unless the clock is already past it. Returns the steps that they
 // did on the way.
 pub fn Bank.advance(edit self, time: Time) -> List<Step> {
   claim @tower == old @tower and @clock == max(old @clock, time)
   claim every i, car in @cars { only_loses_due_steps((old @cars)[i], car, @clock) }
+  claim people_picked_up(result) + people_waiting(@cars) == people_waiting(old @cars)
 
   @clock = max(@clock, time)
   var done = List<Step>()
@@ -52,6 +57,8 @@ pub fn Bank.advance(edit self, time: Time) -> List<Step> {
         @cars[k] == (old @cars)[k]
       }
     }
+
+    invariant people_picked_up(done) + people_waiting(@cars) == people_waiting(old @cars)
 
     done.append(@cars[i].advance(@clock))
   }
@@ -81,6 +88,8 @@ pub fn Bank.assign(edit self, trip: Trip) -> Assignment? {
   }
 
   claim every i, each in @cars { result?.car == i or each == (old @cars)[i] }
+  claim people_waiting(@cars)
+    == people_waiting(old @cars) + if result is none { 0 } else { trip.people }
 
   var best: Offer? = none, best_car: Size = 0
   for i, each in @cars {
@@ -96,6 +105,7 @@ pub fn Bank.assign(edit self, trip: Trip) -> Assignment? {
 
   Offer { car, pickup, dropoff, .. } = try best
   proof route.plans_nothing_before(car.route, @clock, pickup)
+  proof rules.adds_its_people(@cars[best_car].route.steps, car.route.steps, trip, pickup, dropoff)
   wait = car.route.steps[pickup].at - trip.time
   @cars[best_car] = car
   Assignment { car: best_car, wait, pickup, dropoff }

@@ -1,6 +1,6 @@
 // The server's state. It answers each request once, and gives that answer again when it's repeated.
 import shared_state { SharedState, Table, Visitor }
-import ./bank { Bank, has_done, only_loses_due_steps }
+import ./bank { Bank, has_done, only_loses_due_steps, people_waiting }
 import ./car { Car }
 import ./rules { adds_trip }
 import ./step { Step }
@@ -75,6 +75,9 @@ spec fn is_fair(bank: Bank, request: Request, answer: Answer) -> Bool {
   }
 }
 
+// Everyone who has been picked up, or is to be.
+spec fn head_count(bank: Bank, done: Tally) -> Int { done.people + people_waiting(bank.cars) }
+
 pub fn Dispatcher.answer(edit self, id: Str, request: Request) -> Answer {
   // A retransmitted request gets the same answer, and changes nothing.
   claim if (old @answered).get(id) is some(earlier) {
@@ -112,6 +115,17 @@ pub fn Dispatcher.answer(edit self, id: Str, request: Request) -> Answer {
   // A new party is added once, and nobody else is dropped, moved or promised another time.
   claim if not (old @answered).has(id) { carries_out(old @bank, @bank, request, result) }
 
+  // The report counts a new request once, as its people or as a refusal.
+  claim if not (old @answered).has(id) {
+    more_people = head_count(@bank, @done) - head_count(old @bank, old @done)
+    more_refused = @refused - old @refused
+    match result {
+      :assigned(_, _) => more_people == request.people and more_refused == 0
+      :flawed(_) | :busy => more_people == 0 and more_refused == 1
+      :id_reused | :full => more_people == 0 and more_refused == 0
+    }
+  }
+
   if @answered.get(id) is some(earlier) {
     return if earlier.request == request { earlier.answer } else { :id_reused }
   }
@@ -125,6 +139,8 @@ pub fn Dispatcher.answer(edit self, id: Str, request: Request) -> Answer {
 
 fn decide(edit bank: Bank, edit done: Tally, request: Request) -> Answer {
   claim is_fair(bank, request, result) and carries_out(old bank, bank, request, result)
+  claim head_count(bank, done)
+    == head_count(old bank, old done) + if result is :assigned(_, _) { request.people } else { 0 }
 
   trip = request.to_trip(bank.tower) catch flaw { return :flawed(flaw) }
   done.add(bank.advance(trip.time))
@@ -136,6 +152,8 @@ pub data Report { tally: Tally, refused: Int }
 
 // Covers every party so far. Those who are still waiting or riding count as they're now planned.
 pub fn Dispatcher.report(self) -> Report {
+  claim result.tally.people == head_count(@bank, @done) and result.refused == @refused
+
   var tally = @done
   for car in @bank.cars { tally.add(car.route.steps) }
 

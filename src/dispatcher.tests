@@ -11,6 +11,9 @@ test "a full plan refuses a party, and a late copy of its request can't add it" 
   expect dispatcher.answer("later", Request { ..request, time: 60_000 }) is :assigned(0, _)
   expect dispatcher.answer("last", Request { ..request, time: 99_000_000 }) == :assigned(0, 200)
   expect dispatcher.answer("extra", request) == :busy
+
+  report = dispatcher.report()
+  expect report.tally.people == 502 * 4 and report.refused == 1
 }
 
 test "a request that makes no sense doesn't move the clock" {

@@ -98,3 +98,20 @@ pub spec fn can_reach(tower: Tower, before: Position, after: Position) -> Bool {
 pub spec fn people_aboard(remaining: [Step]) -> Int {
   -remaining.sum(step => load_change(step.call))
 }
+
+pub spec fn people_getting_on(call: Call) -> Int {
+  if call.move is :board { call.trip.people } else { 0 }
+}
+
+pub spec fn people_picked_up(steps: [Step]) -> Int {
+  steps.sum(step => people_getting_on(step.call))
+}
+
+pub proof fn adds_its_people(was: [Step], now: [Step], trip: Trip, pickup: Int, dropoff: Int) {
+  require adds_trip(was, now, trip, pickup, dropoff)
+  claim people_picked_up(now) == people_picked_up(was) + trip.people
+
+  others = now.without(dropoff + 1).without(pickup)
+  prove others.map(step => people_getting_on(step.call))
+    == was.map(step => people_getting_on(step.call))
+}

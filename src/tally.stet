@@ -1,4 +1,5 @@
 // The figures that runs with different settings are compared by.
+import ./rules { people_picked_up }
 import ./step { Step }
 
 // The totals are over people, so a party of three counts three times.
@@ -13,6 +14,8 @@ pub type Tally {
 pub fn Tally.new() -> Tally { Tally {} }
 
 pub fn Tally.add(edit self, steps: [Step]) {
+  claim @people == old @people + people_picked_up(steps)
+
   for step in steps {
     trip = step.call.trip
     elapsed = step.at - trip.time
