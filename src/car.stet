@@ -1,4 +1,5 @@
 // One car, and the search for the cheapest place for a trip in its plan.
+import ./riders { drops_everyone_off, riders_of }
 import ./route { Route }
 import ./rules { adds_trip, people_aboard, position_before }
 import ./step { Call, Step }
@@ -11,6 +12,7 @@ const max_steps = 1000
 pub type Car { pub readonly route: Route }
   // Its plan ends with everyone dropped off.
   claim @route.end().load == 0
+  claim drops_everyone_off(@route.steps)
 
 pub fn Car.new(tower: Tower) -> Car { Car { route: Route(tower) } }
 
@@ -20,6 +22,24 @@ pub proof fn is_never_overfull(car: Car, done: Size) {
   claim people_aboard(car.route.steps[done..]) <= car.route.tower.capacity
 
   load_is_head_count(car, done)
+}
+
+// The move to each step takes everyone who's in the car toward their floor, and never past it.
+pub proof fn never_carries_away(car: Car, done: Size, trip: Trip) {
+  require done < car.route.steps.size and riders_of(trip, car.route.steps[done..]) > 0
+  decreases car.route.steps.size - done
+
+  spec before = position_before(car.route.start, car.route.steps, done)
+  spec next = car.route.steps[done].after.floor
+  claim before.is_going_up == (trip.from < trip.to)
+  claim if trip.from < trip.to {
+    before.floor <= next <= trip.to
+  } else {
+    before.floor >= next >= trip.to
+  }
+
+  load_is_head_count(car, done)
+  if riders_of(trip, car.route.steps[done + 1..]) > 0 { never_carries_away(car, done + 1, trip) }
 }
 
 proof fn load_is_head_count(car: Car, done: Size) {
@@ -38,7 +58,12 @@ pub fn Car.is_full(self) -> Bool {
   @route.steps.size + 2 > max_steps
 }
 
-pub fn Car.advance(edit self, now: Int) -> List<Step> { @route.advance(now) }
+pub fn Car.advance(edit self, now: Int) -> List<Step> {
+  begun = @route.advance(now)
+  proof riders.rest_drops_everyone_off((old @route).steps, begun.size)
+  prove @route.steps == (old @route).steps[begun.size..]
+  begun
+}
 
 // `car` is the car as it would be with the trip, and `cost` is how much that adds to its plan's.
 pub data Offer { car: Car, pickup: Size, dropoff: Size, cost: i128 }
@@ -72,6 +97,7 @@ pub fn Car.best_offer(self, trip: Trip) -> Offer? {
       route = @route.with_trip(trip, pickup, dropoff) else continue
       added = cost(route) - cost_now
       if best is some(offer) and offer.cost <= added { continue }
+      proof riders.still_drops_everyone_off(steps, route.steps, trip, pickup, dropoff)
       best = Offer { car: Car { route }, pickup, dropoff, cost: added }
     }
   }
