@@ -25,6 +25,14 @@ pub type Dispatcher {
 }
   claim @answered.size() <= max_requests
 
+  // Whatever methods are added, none changes the settings, turns the clock back or forgets an
+  // answer.
+  claim every method {
+    @bank.tower == old @bank.tower and @bank.clock >= old @bank.clock and every id: Text {
+      if (old @answered).has(id) { @answered.get(id) == (old @answered).get(id) }
+    }
+  }
+
 fn Dispatcher.visit_tables(edit self, edit visitor: Visitor) { @answered.visit(edit visitor) }
 
 pub fn new(tower: Tower) -> SharedState<Dispatcher> {

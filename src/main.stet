@@ -7,11 +7,14 @@ import net
 import serving
 import shared_state
 import tasks
-import ./dispatcher { Shared }
+import ./dispatcher { Dispatcher, Shared }
 import ./protocol { Command }
 import ./tower { Tower }
 
 const max_datagram_size = 512
+
+// There's no other way to change the state.
+claim never uses shared_state.change except [run_command]
 
 // Assigns elevators to the parties that ask at a tower's keypads.
 data Options {
@@ -36,6 +39,12 @@ fn next_datagram(socket: net.Socket) -> tasks.Next<Datagram> {
 }
 
 fn run_command(command: Command) -> Text {
+  // A ride is put to the dispatcher once, just as it was read, and nothing else is.
+  claim shared_state.change.calls.size == if command is :ride(_, _) { 1 } else { 0 }
+  claim before Dispatcher.answer(_, id, request) {
+    command is :ride(sent_id, sent) and id == sent_id and request == sent
+  }
+
   match command {
     :ride(id, request) => {
       answer = shared_state.change(Shared, (state, _) => state.answer(id, request))
@@ -47,6 +56,8 @@ fn run_command(command: Command) -> Text {
 }
 
 fn handle_datagram(socket: net.Socket, datagram: Datagram) {
+  claim run_command.calls.size <= 1
+
   command = protocol.parse(datagram.bytes) else return
 
   // If the reply is lost, here or on the way, the keypad asks again.
