@@ -1,5 +1,7 @@
 // A timetable of steps. Its claims hold for every route, so no code can plan one that breaks them.
-import ./rules { adds_trip, allows_for_doors, can_reach, follows, position_before }
+import ./rules {
+  adds_trip, allows_for_doors, can_reach, follows, is_on_its_way, next_floor, position_before,
+}
 import ./step { Call, Move, Position, Step }
 import ./tower { Tower }
 import ./trip { Trip }
@@ -90,7 +92,11 @@ pub fn Route.advance(edit self, now: Int) -> List<Step> {
   claim can_reach(@tower, position_before(old @start, old @steps, result.size), @start)
   claim @tower == old @tower and @end().load == (old self).end().load
 
-  // So nothing can be planned in the past.
+  // The car is as far on as it has had time to get, and no farther.
+  spec last = position_before(old @start, old @steps, result.size)
+  claim is_on_its_way(@tower, last, next_floor(@tower, last, @steps), now, @start)
+
+  // Nothing can be planned in the past.
   claim @start.opens >= now and @start.leaves >= now
 
   count = @steps.find_where(step => step.at - @tower.door_open_ms >= now) else @steps.size

@@ -93,6 +93,29 @@ pub spec fn can_reach(tower: Tower, before: Position, after: Position) -> Bool {
     and if after.is_open { before.is_open and floors == 0 }
 }
 
+// A car makes for its next step. With none, it returns to the lobby unless it's set to stay.
+pub spec fn next_floor(tower: Tower, position: Position, steps: [Step]) -> Int {
+  if steps.size > 0 { return floor_of(steps[0].call) }
+  if tower.stay_when_idle { position.floor } else { tower.lobby }
+}
+
+// A car leaves `before` for `goal` as soon as it can. `after` is the first floor on the way that it
+// hasn't passed by `now`, or the goal if it's there.
+pub spec fn is_on_its_way(
+  tower: Tower,
+  before: Position,
+  goal: Int,
+  now: Int,
+  after: Position,
+) -> Bool {
+  floors = distance(before.floor, after.floor)
+  passes = before.leaves + floors * tower.floor_ms
+  floors + distance(after.floor, goal) == distance(before.floor, goal)
+    and (floors == 0 or passes - tower.floor_ms < now)
+    and (after.floor == goal or passes >= now)
+    and after.leaves == max(passes, now)
+}
+
 // How many people are in a car that has just these steps left: all who are to get off, apart from
 // those who have yet to get on.
 pub spec fn people_aboard(remaining: [Step]) -> Int {
