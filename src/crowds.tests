@@ -2,48 +2,11 @@
 // search that tries everything, and by an audit of what the cars went on to do.
 import random
 import ./bank { Bank }
+import ./draws { random_crowd, random_tower }
 import ./route { Route }
 import ./step { Step }
 import ./tower { Tower }
 import ./trip { Trip }
-
-fn pick(edit rng: random.Rng, choices: [Int]) -> Int { choices[rng.below(choices.size)] }
-
-// Small numbers and zeros make for many ties, and for requests just as doors open or close.
-fn random_tower(edit rng: random.Rng) -> Tower {
-  Tower {
-    lowest_floor: -2,
-    highest_floor: 5,
-    lobby: pick(edit rng, [-2, 0, 5]),
-    cars: pick(edit rng, [1, 2, 3]),
-    capacity: pick(edit rng, [1, 3, 8]),
-    floor_ms: pick(edit rng, [1, 3]),
-    door_open_ms: pick(edit rng, [0, 2]),
-    door_hold_ms: pick(edit rng, [0, 3]),
-    door_close_ms: pick(edit rng, [0, 2]),
-    person_ms: pick(edit rng, [0, 1]),
-    wheelchair_ms: pick(edit rng, [0, 7]),
-    allowance_ms: pick(edit rng, [0, 5, 20, 1000]),
-    stop_penalty_ms: pick(edit rng, [0, 10]),
-    wait_weight: pick(edit rng, [1, 3]),
-    stay_when_idle: rng.below(2) == 0,
-  }
-}
-
-// Some of the times go backward, as they do when datagrams are reordered.
-fn random_crowd(edit rng: random.Rng, tower: Tower) -> List<Trip> {
-  var trips = List<Trip>(), time = 0
-  while trips.size < 25 {
-    from = if rng.below(2) == 0 { tower.lobby } else { rng.below(8) - 2 }
-    to = rng.below(8) - 2
-    if from == to { continue }
-    time = max(time + pick(edit rng, [0, 0, 1, 1, 2, 3, 5, 8, 40, -6]), 0)
-    people = 1 + rng.below(min(tower.capacity, 3))
-    trips.push(Trip { time, from, to, people, wheelchairs: rng.below(people + 1) * rng.below(2) })
-  }
-
-  trips
-}
 
 // A party gets on or off. It has no deadline if it's the new one.
 data Event { trip: Trip, is_boarding: Bool, deadline: Int? = none }
@@ -212,6 +175,6 @@ test "what the cars go on to do is possible, and keeps every promise" (seed: u64
     journals[chosen.car].told.push((Event { trip, is_boarding: false }, arrival))
   }
 
-  advance_and_record(edit bank, edit journals, 1_000_000)
+  advance_and_record(edit bank, edit journals, 1_000_000_000_000_000)
   for journal in journals { audit(bank.tower, journal) }
 }

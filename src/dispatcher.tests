@@ -1,4 +1,8 @@
+import random
+import ./draws { Ask, random_asks, random_tower }
 import ./helpers { small }
+import ./model { Model }
+import ./protocol { answer_text, report_text }
 
 fn with_one_car() -> Dispatcher { Dispatcher { bank: Bank(Tower { ..small, cars: 1 }) } }
 
@@ -31,4 +35,33 @@ test "a request from long before the clock waits its turn behind those in the pl
   // The car is back for it after two stops of 1040 ms and six floors.
   expect dispatcher.answer("old", Request { ..request, time: 0 }) == :assigned(0, 3_608_280)
   expect dispatcher.report().tally.people == 8
+}
+
+fn ask_both(edit dispatcher: Dispatcher, edit model: Model, ask: Ask) {
+  expect answer_text(ask.id, dispatcher.answer(ask.id, ask.request)) == model.ride(ask)
+  expect dispatcher.bank == model.bank
+  expect report_text(dispatcher.report()) == model.report()
+}
+
+test "a random crowd gets the model's answers, plans and reports" (seed: u64) {
+  var rng = random.new(seed)
+  tower = random_tower(edit rng)
+  var dispatcher = Dispatcher { bank: Bank(tower) }, model = Model(tower)
+  for ask in random_asks(edit rng, tower) { ask_both(edit dispatcher, edit model, ask) }
+}
+
+test "a random crowd that finds the plans full gets the model's answers too" (seed: u64) {
+  var rng = random.new(seed)
+  tower = Tower { ..random_tower(edit rng), cars: 1, floor_ms: 10 }
+  var dispatcher = Dispatcher { bank: Bank(tower) }, model = Model(tower)
+  asks = random_asks(edit rng, tower)
+  request = Request { time: asks[0].request.time, from: 0, to: 5, people: tower.capacity }
+  for i in 0..500 {
+    _ = dispatcher.answer("early-{i}", request)
+    _ = model.ride(Ask { id: "early-{i}", request })
+  }
+
+  for ask in asks { ask_both(edit dispatcher, edit model, ask) }
+
+  expect asks.any(ask => dispatcher.answered.get(ask.id)?.answer == :busy)
 }

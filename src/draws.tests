@@ -1,0 +1,84 @@
+// Random towers and crowds, for the tests of the bank, the dispatcher and the server.
+import random
+import ./tower { Tower }
+import ./trip { Request, Trip }
+
+fn pick(edit rng: random.Rng, choices: [Int]) -> Int { choices[rng.below(choices.size)] }
+
+// Small numbers and zeros make for many ties, and for requests just as doors open or close.
+pub fn random_tower(edit rng: random.Rng) -> Tower {
+  Tower {
+    lowest_floor: -2,
+    highest_floor: 5,
+    lobby: pick(edit rng, [-2, 0, 5]),
+    cars: pick(edit rng, [1, 1, 2, 2, 3, 8]),
+    capacity: pick(edit rng, [1, 3, 8, 16]),
+    floor_ms: pick(edit rng, [1, 3]),
+    door_open_ms: pick(edit rng, [0, 2]),
+    door_hold_ms: pick(edit rng, [0, 3]),
+    door_close_ms: pick(edit rng, [0, 2]),
+    person_ms: pick(edit rng, [0, 1]),
+    wheelchair_ms: pick(edit rng, [0, 7]),
+    allowance_ms: pick(edit rng, [0, 5, 20, 1000]),
+    stop_penalty_ms: pick(edit rng, [0, 10]),
+    wait_weight: pick(edit rng, [1, 3]),
+    stay_when_idle: rng.below(2) == 0,
+  }
+}
+
+// Some of the times go backward, as they do when datagrams are reordered, and a few are far out.
+pub fn random_crowd(edit rng: random.Rng, tower: Tower) -> List<Trip> {
+  var trips = List<Trip>(), time = pick(edit rng, [0, 1_800_000_000_000])
+  while trips.size < 25 {
+    from = if rng.below(2) == 0 { tower.lobby } else { rng.below(8) - 2 }
+    to = rng.below(8) - 2
+    if from == to { continue }
+    time = max(time + pick(edit rng, [0, 0, 1, 1, 2, 3, 5, 8, 40, -6]), 0)
+    if rng.below(50) == 0 { time += 700_000 }
+    lateness = if rng.below(16) == 0 { pick(edit rng, [700_000, 100_000_000_000]) } else { 0 }
+    people = 1 + rng.below(min(tower.capacity, pick(edit rng, [3, 3, 16])))
+    wheelchairs = rng.below(people + 1) * rng.below(2)
+    trips.push(Trip { time: max(time - lateness, 0), from, to, people, wheelchairs })
+  }
+
+  trips
+}
+
+pub data Ask { id: Text, request: Request }
+
+pub fn request_for(trip: Trip) -> Request {
+  Trip { time, from, to, people, wheelchairs } = trip
+  Request { time, from, to, people, wheelchairs }
+}
+
+// Moves one of the numbers, often to where it makes no sense.
+fn altered(edit rng: random.Rng, request: Request) -> Request {
+  change = pick(edit rng, [-8, -1, 1, 8])
+  match rng.below(6) {
+    0 => Request { ..request, time: request.time + change }
+    1 => Request { ..request, time: pick(edit rng, [-1, 1_000_000_000_000_001]) }
+    2 => Request { ..request, from: request.from + change }
+    3 => Request { ..request, to: request.to + change }
+    4 => Request { ..request, people: request.people + change }
+    else => Request { ..request, wheelchairs: request.wheelchairs + change }
+  }
+}
+
+// A crowd as the keypads send it, with retransmissions, reused ids and mistakes among it.
+pub fn random_asks(edit rng: random.Rng, tower: Tower) -> List<Ask> {
+  var asks = List<Ask>()
+  for i, trip in random_crowd(edit rng, tower) {
+    // The longest ids, which may differ in just their last letter or its case.
+    id = "{i / 4}{["a", "A", "b", "B"][i % 4]}".pad_start(64, '-')
+    asks.push(Ask { id, request: request_for(trip) })
+    earlier = copy asks[rng.below(asks.size)]
+    match rng.below(6) {
+      0 => asks.push(earlier)
+      1 => asks.push(Ask { ..earlier, request: altered(edit rng, earlier.request) })
+      2 => asks.push(Ask { id: "odd-{i}", request: altered(edit rng, earlier.request) })
+      else => {}
+    }
+  }
+
+  asks
+}

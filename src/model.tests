@@ -1,0 +1,72 @@
+// What the server should reply, written from README.md. It leaves the choice of car to a bank,
+// which crowds.tests checks, and shares no other code with the server.
+import ./bank { Bank }
+import ./draws { Ask }
+import ./step { Move, Step }
+import ./tower { Tower }
+import ./trip { Request, Trip }
+
+pub type Model {
+  pub readonly bank: Bank,
+  first_replies: List<(Ask, Text)> = [],
+  done: List<Step> = [],
+}
+
+pub fn Model.new(tower: Tower) -> Model { Model { bank: Bank(tower) } }
+
+pub fn Model.ride(edit self, ask: Ask) -> Text {
+  for (earlier, reply) in @first_replies {
+    if earlier == ask { return reply }
+    if earlier.id == ask.id { return "refused {ask.id} id_reused\n" }
+  }
+
+  reply = @first_reply(ask)
+  @first_replies.push((ask, reply))
+  reply
+}
+
+fn Model.first_reply(edit self, ask: Ask) -> Text {
+  if mistake(@bank.tower, ask.request) is some(reason) { return "refused {ask.id} {reason}\n" }
+
+  Request { time, from, to, people, wheelchairs } = ask.request
+  plans = @bank.cars.map(car => copy car.route.steps)
+  _ = @bank.advance(time)
+  for i, plan in plans {
+    @done.extend(plan[..plan.size - @bank.cars[i].route.steps.size])
+  }
+
+  chosen =
+    @bank.assign(Trip { time, from, to, people, wheelchairs }) else return "refused {ask.id} busy\n"
+  "assigned {ask.id} {"ABCDEFGHIJKLMNOPQRSTUVWXYZ".char_list()[chosen.car]} {chosen.wait}\n"
+}
+
+fn mistake(tower: Tower, request: Request) -> Text? {
+  Request { time, from, to, people, wheelchairs } = request
+  if time < 0 or time > 10.pow(15) { return "bad_time" }
+  if [from, to].any(floor => floor < tower.lowest_floor or floor > tower.highest_floor) {
+    return "no_such_floor"
+  }
+
+  if from == to { return "same_floor" }
+  if people < max(wheelchairs, 1) or wheelchairs < 0 { return "bad_party" }
+  if people > tower.capacity { "party_too_large" } else { none }
+}
+
+pub fn Model.report(self) -> Text {
+  steps = @done + @bank.cars.flat_map(car => copy car.route.steps)
+  waits = each_persons_time(steps, :board)
+  journeys = each_persons_time(steps, :alight)
+  delays = steps.map(step => step.at - step.call.promised)
+  refused = @first_replies.count(((_, reply)) => reply.starts_with("refused"))
+  "totals people={waits.size} mean_wait={mean(waits)} longest_wait={waits.max() else 0}"
+    + " mean_journey={mean(journeys)} longest_delay={delays.max() else 0} refused={refused}\n"
+}
+
+// Lists, for each person, the time from their request until they get on, or off.
+fn each_persons_time(steps: [Step], move: Move) -> List<Int> {
+  steps
+    .filter(step => step.call.move == move)
+    .flat_map(step => List.filled(step.call.trip.people, step.at - step.call.trip.time))
+}
+
+fn mean(times: [Int]) -> Int { times.sum() / max(times.size, 1) }
