@@ -1,6 +1,10 @@
 // These tests run the real main on a simulated network and clock.
+import random
 import tasks
 import server/scenarios { checkpoint, send_sigterm, udp_connect_to, write_bytes }
+import ./draws { random_asks, random_tower }
+import ./model { Model }
+import ./trip { Request }
 
 with scenarios
 
@@ -94,6 +98,35 @@ test "the report counts each person once, whether their ride is planned or over"
       == "totals people=5 mean_wait=2600 longest_wait=3000 mean_journey=25500"
         + " longest_delay=13500 refused=1\n"
     expect ask(totals) == ""
+  })
+}
+
+fn flags_for(tower: Tower) -> List<Text> {
+  flags = """
+    --lowest-floor {tower.lowest_floor} --highest-floor {tower.highest_floor} --lobby {tower.lobby}
+    --cars {tower.cars} --capacity {tower.capacity} --floor-ms {tower.floor_ms}
+    --door-open-ms {tower.door_open_ms} --door-hold-ms {tower.door_hold_ms}
+    --door-close-ms {tower.door_close_ms} --person-ms {tower.person_ms}
+    --wheelchair-ms {tower.wheelchair_ms} --allowance-ms {tower.allowance_ms}
+    --stop-penalty-ms {tower.stop_penalty_ms} --wait-weight {tower.wait_weight}
+    {if tower.stay_when_idle { "--stay-when-idle" } else { "" }}
+    """
+  flags.words().map(word => copy word)
+}
+
+test "with any settings, a random crowd gets the model's replies and report" (seed: u64) {
+  var rng = random.new(seed)
+  tower = random_tower(edit rng)
+  asks = random_asks(edit rng, tower)
+  with_server(flags_for(tower), () => {
+    var model = Model(tower)
+    for i, next in asks {
+      Request { time, from, to, people, wheelchairs } = next.request
+      line = "ride {next.id} {time} {from} {to} {people} {wheelchairs}"
+      expect ask(line, keypad: "keypad-{i % 3}") == model.ride(next)
+    }
+
+    expect ask("report") == model.report()
   })
 }
 
