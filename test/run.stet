@@ -64,7 +64,18 @@ fn search_longest_sweep(socket: net.Socket) {
   if Clock.monotonic() - started > 1s { panic("the search took over a second") }
 }
 
+// If the socket cut a long datagram short, what's left of these would be a good request. A
+// reply to any of these would arrive in place of the last request's.
+fn ignore_strays(socket: net.Socket) {
+  for text in ["", "ride a 0 0 5 1".pad_end(513), "ride a 0 0 5 1".pad_end(8000), "hello"] {
+    if Udp.write(socket, text) is not :sent { panic("a stray datagram wasn't sent") }
+  }
+
+  _ = ask_for(socket, "ride a 0 3 5 1".pad_end(512), "assigned a A 6500\n")
+}
+
 fn main() {
+  with_server([], socket => ignore_strays(socket))
   with_server(["--cars", "26"], socket => fill_plans(socket))
   with_server(
     ["--cars", "1", "--highest-floor", "1000", "--allowance-ms", "86400000"],
