@@ -93,8 +93,10 @@ pub fn Bank.assign(edit self, trip: Trip) -> Assignment? {
 
   var best: Offer? = none, best_car: Size = 0
   for i, each in @cars {
-    // The best offer so far is `best_car`'s, and there's one unless all those cars were full.
+    // The best offer so far is `best_car`'s.
     invariant if best is some(offer) { best_car < i and is_offer_of(offer, @cars[best_car], trip) }
+
+    // There's one unless all the cars so far were full.
     invariant (best is none) == every k in 0..i { @cars[k].is_full() }
 
     offer = each.best_offer(trip) else continue

@@ -71,6 +71,4 @@ pub proof fn still_drops_everyone_off(
 pub proof fn rest_drops_everyone_off(steps: [Step], begun: Int) {
   require drops_everyone_off(steps) and 0 <= begun <= steps.size
   claim drops_everyone_off(steps[begun..])
-
-  prove every done in 0..=steps.size - begun { steps[begun..][done..] == steps[begun + done..] }
 }
