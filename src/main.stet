@@ -13,8 +13,9 @@ import ./tower { Tower }
 
 const max_datagram_size = 512
 
-// There's no other way to change the state.
+// Nothing else reaches the state.
 claim never uses shared_state.change except [run_command]
+claim never uses Shared except [run_command]
 
 // Assigns elevators to the parties that ask at a tower's keypads.
 data Options {
