@@ -61,22 +61,34 @@ Each datagram is one line of text, of up to 512 bytes. All times are in millisec
 
 Proved, for all settings and requests:
 - No car is planned over capacity at any point, counting heads from the parties in its plan.
-- No pickup or dropoff is planned later than it first was, plus the allowance. An assignment adds
-  one pickup and a later dropoff to one car, drops nobody, and changes nobody's first planned times.
-  Moving the clock only removes pickups and dropoffs that have come due.
-- A retransmitted request gets the same answer and changes nothing, and no answer is forgotten.
+- No pickup or dropoff is planned later than it first was, plus the allowance.
+- A new request that's given a car adds one pickup and a later dropoff to that car, and nothing to
+  any other. No request drops anybody, changes anybody's first planned times or turns the clock
+  back. A pickup or a dropoff only leaves its plan once it has come due.
+- A retransmitted request gets the same answer and changes nothing, and no answer is forgotten. Any
+  other request with that id is `id_reused`, and changes nothing either.
 - The wait in an answer is the one in that car's plan, and the pickup isn't in the past.
-- Every plan leaves time for travel, doors, people and wheelchairs, and a car with anyone in it
-  never turns around.
-- The search finds a place for any party that fits in a car, except if every car's plan is full.
+- A new request gets a car unless it makes no sense, every car's plan is full, or a million have
+  been answered. The reason that it's refused for is true of it.
+- Every plan leaves time for travel, doors, people and wheelchairs. Between its stops a car heads
+  for the next one at the set speed, and an idle one returns to the lobby or stays, as it's set to.
+- Each move in a plan takes everyone in the car toward their floor, and never past it.
+- A new request adds its party to the report's `people` once if it gets a car. If it makes no sense
+  or is `busy`, it adds one to `refused` instead. No other answer changes either figure.
+
+The proofs run from a request that has been read, which main puts to the dispatcher once and
+unchanged, to the dispatcher's answer. They don't cover how either is written in a datagram, or the
+library that holds the state between requests.
 
 Only tested:
 - That the cheapest place is chosen, and the order of parties at a stop. Random crowds are compared
   with a plain search, and what the cars go on to do is audited against the rules.
-- Where a car is between its stops, beyond that it never travels too fast.
-- Which requests are refused, when a plan counts as full, and that a new request is assigned just
-  once.
-- The report's figures, the text of the datagrams and the socket, including keypads that ask at once.
+- Whether a party finds the doors still held, or has them reopened.
+- The report's waits, journeys and delays, and which reason is given when several are true. Random
+  crowds with retransmissions, mistakes, late requests and full plans are compared with a model.
+- The text of the datagrams, that the flags become the settings, and that the cars start empty at
+  the lobby. Random crowds and settings go through main, and are compared with the same model.
+- The socket, including keypads that ask at once, and datagrams that are empty or too long.
 - The built server at its limits: 26 full plans, the slowest search, and a million requests.
 
 Arithmetic is checked for overflow at run time. If a request did hit a bug like that, it would be
