@@ -1,7 +1,9 @@
 // All the cars, and the clock that the requests' times move.
 import ./car { Car, Offer, is_offer_of }
 import ./route
-import ./rules { adds_trip, can_reach, people_picked_up, position_before }
+import ./rules {
+  adds_trip, can_reach, is_on_its_way, next_floor, people_picked_up, position_before,
+}
 import ./step { Step }
 import ./tower { Tower }
 import ./trip { Time, Trip }
@@ -17,13 +19,16 @@ pub fn Bank.new(tower: Tower) -> Bank {
   Bank { tower, clock: 0, cars: List.filled(tower.cars, Car(tower)) }
 }
 
-// The first `done` steps of `was` were due by `clock`, and the car has had time to get from the
-// last of them to where `now` starts.
+// The first `done` steps of `was` were due by `clock`, and `now` starts where the car has got to
+// since the last of them.
 pub spec fn has_done(was: Car, now: Car, done: Int, clock: Int) -> Bool {
-  route = was.route
-  0 <= done <= route.steps.size
-    and (every i in 0..done { route.steps[i].at - route.tower.door_open_ms < clock })
-    and can_reach(route.tower, position_before(route.start, route.steps, done), now.route.start)
+  tower = was.route.tower
+  steps = was.route.steps
+  last = position_before(was.route.start, steps, done)
+  0 <= done <= steps.size
+    and (every i in 0..done { steps[i].at - tower.door_open_ms < clock })
+    and can_reach(tower, last, now.route.start)
+    and is_on_its_way(tower, last, next_floor(tower, last, steps[done..]), clock, now.route.start)
 }
 
 // `now` is what's left of `was` once some steps that were due by `clock` have been done.
