@@ -14,3 +14,8 @@ read -r _ < ready
 cmp first second
 test "$(grep -c '^assigned ' first)" = 200
 grep -q '^totals people=273 mean_wait=24598 .* longest_delay=30000 refused=0$' first
+
+# A recording that was saved on Windows, with a blank line in it.
+printf '%s\r\n' "$(head -1 "$examples/morning.txt")" "" > windows.txt
+"$examples/replay.sh" 127.0.0.1 "$PORT" < windows.txt > windows
+sed -n '1p;$p' first | cmp - windows
