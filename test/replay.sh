@@ -15,7 +15,17 @@ cmp first second
 test "$(grep -c '^assigned ' first)" = 200
 grep -q '^totals people=273 mean_wait=24598 .* longest_delay=30000 refused=0$' first
 
-# A recording that was saved on Windows, with a blank line in it.
-printf '%s\r\n' "$(head -1 "$examples/morning.txt")" "" > windows.txt
-"$examples/replay.sh" 127.0.0.1 "$PORT" < windows.txt > windows
-sed -n '1p;$p' first | cmp - windows
+# A recording's layout makes no difference: its line ends, indents and blank lines, or whether its
+# last line is ended. Windows ends a line with CR LF.
+request=$(head -1 "$examples/morning.txt")
+for end in $'\n' $'\r\n'; do
+  for space in "" " " $'\t'; do
+    line="$space$request$space"
+    blank="$space$end"
+    for ending in "" "$end" "$end$blank"; do
+      printf %s "$blank$line$end$blank$line$ending" > recording
+      "$examples/replay.sh" 127.0.0.1 "$PORT" < recording > replies
+      sed -n '1{p;p;};$p' first | cmp - replies
+    done
+  done
+done
