@@ -1,8 +1,8 @@
 #!/bin/bash
 # replay.sh HOST PORT < REQUESTS
 #
-# Sends each line as a datagram and prints its reply, and then prints the report. Like a keypad, it
-# asks again if it hears nothing.
+# Sends each line that isn't blank as a datagram and prints its reply, and then prints the report.
+# Like a keypad, it asks again if it hears nothing.
 set -e
 server="/dev/udp/$1/$2"
 
@@ -18,6 +18,6 @@ ask() {
 }
 
 while read -r line || [ -n "$line" ]; do
-  if [ -n "$line" ]; then ask "$line"; fi
+  if [[ $line = *[![:space:]]* ]]; then ask "$line"; fi
 done
 ask report
