@@ -75,9 +75,10 @@ Proved, for all settings and requests:
 - Each move in a plan takes everyone in the car toward their floor, and never past it.
 - A new request adds its party to the report's `people` once if it gets a car. If it makes no sense
   or is `busy`, it adds one to `refused` instead. No other answer changes either figure.
+- Each ride that's read from a datagram is put to the dispatcher, unchanged. The text of its answer,
+  or of the report that was asked for, is what's sent back, once, to whoever asked.
 
-The proofs run from a request that has been read, which main puts to the dispatcher once and
-unchanged, to the dispatcher's answer. They don't cover how either is written in a datagram, or the
+The proofs don't cover receiving a datagram, how a request or an answer is spelled in one, or the
 library that holds the state between requests.
 
 Only tested:

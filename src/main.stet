@@ -46,6 +46,15 @@ fn run_command(command: Command) -> Text {
     command is :ride(sent_id, sent) and id == sent_id and request == sent
   }
 
+  // The reply is the text of what the dispatcher said.
+  claim if command is :ride(id, _) {
+    any Dispatcher.answer(_, _, _) returned answer { result == protocol.answer_text(id, answer) }
+  }
+
+  claim if command is :report {
+    any Dispatcher.report(_) returned report { result == protocol.report_text(report) }
+  }
+
   match command {
     :ride(id, request) => {
       answer = shared_state.change(Shared, (state, _) => state.answer(id, request))
@@ -57,7 +66,14 @@ fn run_command(command: Command) -> Text {
 }
 
 fn handle_datagram(socket: net.Socket, datagram: Datagram) {
-  claim run_command.calls.size <= 1
+  // A command is run once, just as it was read, and its reply goes to whoever sent it.
+  spec sent = protocol.parse(datagram.bytes)
+  claim run_command.calls.size == if sent is none { 0 } else { 1 }
+  claim before run_command(command) { sent == command }
+  claim Udp.reply.calls.size == run_command.calls.size
+  claim before Udp.reply(_, receiver, bytes) {
+    receiver == datagram.sender and any run_command(_) returned reply { bytes == reply.bytes }
+  }
 
   command = protocol.parse(datagram.bytes) else return
 
