@@ -22,12 +22,15 @@ travel, doors, people and wheelchairs, and these for dispatch.
 | Setting | Default | What it does |
 |-|-|-|
 | `--allowance-ms` | 30000 | The most that later requests may delay a party's pickup or arrival, in total |
-| `--stop-penalty-ms` | 10000 | What one more stop costs, as a delay to one person. More means more grouping |
+| `--stop-penalty-ms` | 10000 | What one more stop costs, as a delay to one person |
 | `--wait-weight` | 1 | How many times as much waiting costs as riding |
 | `--stay-when-idle` | off | Leaves an idle car where it is. Otherwise it returns to the lobby |
 
 The server tries the trip at each place in each car's plan, and takes the one that adds the least
 to everyone's waiting and riding time and to the penalties for stops.
+
+The penalty is what keeps riders to one floor together. It's also paid for the stop that picks them
+up, so a high one packs several floors' riders into one car, sooner than open a second.
 
 It doesn't check who is asking, and a report is larger than its request, so listen only on a
 network that you trust.
@@ -84,6 +87,7 @@ library that holds the state between requests.
 Only tested:
 - That the cheapest place is chosen, and the order of parties at a stop. Random crowds are compared
   with a plain search, and what the cars go on to do is audited against the rules.
+- That riders are grouped by destination, on a few crowds.
 - Whether a party finds the doors still held, or has them reopened.
 - The report's waits, journeys and delays, and which reason is given when several are true. Random
   crowds with retransmissions, mistakes, late requests and full plans are compared with a model.

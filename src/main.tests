@@ -25,6 +25,23 @@ test "a request gets a car and a wait, by the settings" {
   })
 }
 
+// Sends one person from the lobby to each floor, 300 ms apart, and returns their cars' letters.
+fn cars_for(floors: [Int]) -> Text {
+  var letters = ""
+  for i, floor in floors {
+    letters.add(ask("ride {i} {i * 300} 0 {floor} 1").words().get(2) else panic("it's answered"))
+  }
+
+  letters
+}
+
+test "by default a lobby crowd gets a car for each floor, and a high penalty packs floors together" {
+  floors = [9, 4, 9, 4, 15, 9, 4, 15, 15, 4, 9, 20, 2, 20, 2, 9, 4]
+  (settings, letters): (List<Text>, Str) =
+    each(([], "ABABCABCCBADEDEAB"), (["--stop-penalty-ms", "30000"], "AAAAAAAAAAABBBBAA"))
+  with_server(settings, () => { expect cars_for(floors) == letters })
+}
+
 test "an id belongs to its first request, whichever keypad sends it" {
   with_server([], () => {
     expect ask("ride a 0 0 12 1") == "assigned a A 2000\n"
