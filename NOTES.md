@@ -7,6 +7,10 @@
 - **Does a wheelchair take more room?** The spec only gives it more time, so its user counts as one
   person. The extra time applies to getting off as well as on.
 - **Should a party that's larger than a car be split?** It's refused, since a reply names one car.
+- **May a new party make a car pass a planned stop on its way, and come back to it?** Only if it
+  goes straight to its floor in a car that was empty. So a cheaper plan that keeps the allowance is
+  sometimes missed. Trying those too would shorten some journeys, and lengthen the waits of those
+  who are passed.
 - **Should a time far in the future be believed?** It is, since a recording may have long gaps. So
   one wrong time moves the clock for good, and the later requests show very long waits.
 - **Should answers survive a restart?** They don't. One run of the server is one trial of one set of
@@ -34,8 +38,7 @@
 - A tie goes to the earliest letter, and then to the earliest place in that car's plan.
 - At a stop, people get off and then get on, each in the order that they asked. A new party may
   still fill a gap in an earlier trip than that of a party that asked before it.
-- A car with people in it only takes on those who are going its way. A new party either rides
-  through every planned stop on its way, or goes straight to its floor in a car that was empty.
+- A car with people in it only takes on those who are going its way.
 - A party walks in while the doors are held, and has them reopened if they're closing.
 - Cars travel at a constant speed. A moving one can be stopped at the next floor that it reaches.
 - A pickup or a dropoff can't be put off once it's less than the doors' opening time away.

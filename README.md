@@ -26,8 +26,10 @@ travel, doors, people and wheelchairs, and these for dispatch.
 | `--wait-weight` | 1 | How many times as much waiting costs as riding |
 | `--stay-when-idle` | off | Leaves an idle car where it is. Otherwise it returns to the lobby |
 
-The server tries the trip at each place in each car's plan, and takes the one that adds the least
-to everyone's waiting and riding time and to the penalties for stops.
+The server tries the pickup at each place in each car's plan where it wouldn't jump the line. From
+there the party rides through every planned stop on its way or, if the car was empty, may go
+straight to its floor. Of those choices, the server takes the one that adds the least to everyone's
+waiting and riding time and to the penalties for stops.
 
 The penalty is what keeps riders to one floor together. It's also paid for the stop that picks them
 up, so a high one packs several floors' riders into one car, sooner than open a second.
@@ -85,8 +87,8 @@ The proofs don't cover receiving a datagram, how a request or an answer is spell
 library that holds the state between requests.
 
 Only tested:
-- That the cheapest place is chosen, and the order of parties at a stop. Random crowds are compared
-  with a plain search, and what the cars go on to do is audited against the rules.
+- That the cheapest of the choices is taken, and the order of parties at a stop. Random crowds
+  are compared with a plain search, and what the cars go on to do is audited against the rules.
 - That riders are grouped by destination, on a few crowds.
 - Whether a party finds the doors still held, or has them reopened.
 - The report's waits, journeys and delays, and which reason is given when several are true. Random

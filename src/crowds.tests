@@ -1,5 +1,5 @@
 // Random towers and crowds, checked in two ways that share no code with the planner: by a plain
-// search that tries everything, and by an audit of what the cars went on to do.
+// search of every allowed place, and by an audit of what the cars went on to do.
 import random
 import ./bank { Bank }
 import ./draws { random_crowd, random_tower }
@@ -92,7 +92,7 @@ fn passes_next(events: [Event], trip: Trip, dropoff: Size) -> Bool {
     and (trip.to - next.floor()) * heading(trip) > 0
 }
 
-// Tries every pair of places in every car, and returns the cheapest one's car and wait.
+// Tries every allowed pair of places in every car, and returns the cheapest one's car and wait.
 fn plain_choice(bank: Bank, trip: Trip) -> (Int, Int) {
   var choices = List<(Int, Int, Int)>()
   for index, car in bank.cars {
@@ -121,7 +121,7 @@ fn plain_choice(bank: Bank, trip: Trip) -> (Int, Int) {
   (car, wait)
 }
 
-test "the search finds what trying everything does" (seed: u64) {
+test "the search finds what trying every allowed place does" (seed: u64) {
   var rng = random.new(seed)
   var bank = Bank(random_tower(edit rng))
   for trip in random_crowd(edit rng, bank.tower) {

@@ -42,6 +42,16 @@ test "by default a lobby crowd gets a car for each floor, and a high penalty pac
   with_server(settings, () => { expect cars_for(floors) == letters })
 }
 
+test "a party that shares a car doesn't make it pass its next stop, even where that costs less" {
+  with_server(["--cars", "1"], () => {
+    expect ask("ride a 0 0 2 2") == "assigned a A 2000\n"
+    expect ask("ride b 0 5 11 2 1") == "assigned b A 28500\n"
+
+    // It could join the first party at 13 s, if the car then passed floor 5 and came back to it.
+    expect ask("ride c 0 1 7 4") == "assigned c A 25500\n"
+  })
+}
+
 test "an id belongs to its first request, whichever keypad sends it" {
   with_server([], () => {
     expect ask("ride a 0 0 12 1") == "assigned a A 2000\n"
