@@ -1,6 +1,11 @@
 # Notes
 
 ## Open questions
+- **Should a time far in the future be believed?** It is, since a recording may have long gaps. So
+  one wrong time, from any keypad, spoils the rest of the run. The rides in hand count as done, and
+  no car moves again until a request's time passes the wrong one. Later requests show very long
+  waits until the plans are full, at 3000 parties by default, and then every one is `busy`. The
+  alternative is a setting for the longest gap, past which a request is `bad_time`.
 - **Is the allowance for each new assignment, or in total?** In total, which is the safer reading:
   it's measured from the times first planned for a party, so many small delays can't add up past it.
   It covers both the pickup and the arrival.
@@ -11,8 +16,6 @@
   goes straight to its floor in a car that was empty. So a cheaper plan that keeps the allowance is
   sometimes missed. Trying those too would shorten some journeys, and lengthen the waits of those
   who are passed.
-- **Should a time far in the future be believed?** It is, since a recording may have long gaps. So
-  one wrong time moves the clock for good, and the later requests show very long waits.
 - **Should answers survive a restart?** They don't. One run of the server is one trial of one set of
   settings.
 

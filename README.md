@@ -48,7 +48,8 @@ Each datagram is one line of text, of up to 512 bytes. All times are in millisec
 
 - ID is unique to the request, and has up to 64 letters, digits and `-_.:`. A keypad that hears
   nothing sends the same line again.
-- TIME is from 0 to 10^15, counted from midnight, 1970 or anything else.
+- TIME is from 0 to 10^15, counted from midnight, 1970 or anything else. The clock never goes back,
+  so restart the server after a time that's far ahead by mistake, or before an earlier recording.
 - WHEELCHAIRS is how many of the PEOPLE use one.
 - WAIT is from TIME until the party starts to get on. A journey lasts until it starts to get off,
   and a delay is how much later than first planned it does either.

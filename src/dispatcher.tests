@@ -37,6 +37,21 @@ test "a request from long before the clock waits its turn behind those in the pl
   expect dispatcher.report().tally.people == 8
 }
 
+test "after one time that's far ahead, no plan moves on, and so they fill up" {
+  var dispatcher = with_one_car()
+  request = Request { time: 306_000_000, from: 0, to: 3, people: 4 }
+  expect dispatcher.answer("mistyped", request) == :assigned(0, 200)
+
+  // Each of these rides would be over before the next, had the clock not moved.
+  for i in 1..500 {
+    time = 30_600_000 + i * 10_000
+    expect dispatcher.answer("{i}", Request { ..request, time })
+      == :assigned(0, 306_000_200 + i * 8080 - time)
+  }
+
+  expect dispatcher.answer("that evening", Request { ..request, time: 70_000_000 }) == :busy
+}
+
 fn ask_both(edit dispatcher: Dispatcher, edit model: Model, ask: Ask) {
   expect answer_text(ask.id, dispatcher.answer(ask.id, ask.request)) == model.ride(ask)
   expect dispatcher.bank == model.bank
