@@ -70,7 +70,7 @@ Proved, for all settings and requests:
 - No pickup or dropoff is planned later than it first was, plus the allowance.
 - A new request that's given a car adds one pickup and a later dropoff to that car, and nothing to
   any other. No request drops anybody, changes anybody's first planned times or turns the clock
-  back. A pickup or a dropoff only leaves its plan once it has come due.
+  back. A pickup or a dropoff only leaves its plan once it's less than the doors' opening time away.
 - A retransmitted request gets the same answer and changes nothing, and no answer is forgotten. Any
   other request with that id is `id_reused`, and changes nothing either.
 - The wait in an answer is the one in that car's plan, and the pickup isn't in the past.
@@ -97,7 +97,7 @@ Only tested:
 - The text of the datagrams, that the flags become the settings, and that the cars start empty at
   the lobby. Random crowds and settings go through main, and are compared with the same model.
 - The socket, including keypads that ask at once, and datagrams that are empty or too long.
-- The built server at its limits: 26 full plans, the slowest search, and a million requests.
+- The built server at its limits: 26 full plans, one car's slowest search, and a million requests.
 
 Arithmetic is checked for overflow at run time. If a request did hit a bug like that, it would be
 logged, get no reply and change nothing.
