@@ -35,7 +35,7 @@ fn cars_for(floors: [Int]) -> Text {
   letters
 }
 
-test "by default a lobby crowd gets a car for each floor, and a high penalty packs floors together" {
+test "by default a lobby crowd gets a car for each floor, and a high penalty mixes them" {
   floors = [9, 4, 9, 4, 15, 9, 4, 15, 15, 4, 9, 20, 2, 20, 2, 9, 4]
   (settings, letters): (List<Text>, Str) =
     each(([], "ABABCABCCBADEDEAB"), (["--stop-penalty-ms", "30000"], "AAAAAAAAAAABBBBAA"))
