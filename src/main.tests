@@ -103,6 +103,17 @@ test "a request that can't be served is told why" {
   })
 }
 
+test "a time with one digit too many is refused, and spoils nothing" {
+  with_server([], () => {
+    expect ask("ride a 30600000 0 5 1") == "assigned a A 2000\n"
+    expect ask("ride b 306000000 0 9 1") == "refused b too_far_ahead\n"
+    expect ask("ride c 30601000 0 5 1") == "assigned c A 2000\n"
+    expect ask("report")
+      == "totals people=2 mean_wait=2000 longest_wait=2000 mean_journey=19000"
+        + " longest_delay=1000 refused=1\n"
+  })
+}
+
 test "the report counts each person once, whether their ride is planned or over" {
   with_server(["--cars", "1"], () => {
     expect ask("report")
