@@ -33,6 +33,13 @@ pub type Dispatcher {
     }
   }
 
+  // Once anybody has been given a car, the clock never jumps by more than the longest gap.
+  claim every method {
+    if head_count(old @bank, old @done) > 0 {
+      @bank.clock - old @bank.clock <= @bank.tower.longest_gap_ms
+    }
+  }
+
 fn Dispatcher.visit_tables(edit self, edit visitor: Visitor) { @answered.visit(edit visitor) }
 
 pub fn new(tower: Tower) -> SharedState<Dispatcher> {

@@ -23,6 +23,7 @@ pub fn random_tower(edit rng: random.Rng) -> Tower {
     stop_penalty_ms: pick(edit rng, [0, 10]),
     wait_weight: pick(edit rng, [1, 3]),
     stay_when_idle: rng.below(2) == 0,
+    longest_gap_ms: pick(edit rng, [40, 700_000, 86_400_000, 10.pow(15), 10.pow(15)]),
   }
 }
 
@@ -52,14 +53,15 @@ pub fn request_for(trip: Trip) -> Request {
 }
 
 // Moves one of the numbers, often to where it makes no sense.
-fn altered(edit rng: random.Rng, request: Request) -> Request {
+fn altered(edit rng: random.Rng, tower: Tower, request: Request) -> Request {
   change = pick(edit rng, [-8, -1, 1, 8])
-  match rng.below(6) {
+  match rng.below(7) {
     0 => Request { ..request, time: request.time + change }
     1 => Request { ..request, time: pick(edit rng, [-1, 1_000_000_000_000_001]) }
     2 => Request { ..request, from: request.from + change }
     3 => Request { ..request, to: request.to + change }
     4 => Request { ..request, people: request.people + change }
+    5 => Request { ..request, time: request.time + tower.longest_gap_ms + rng.below(2) }
     else => Request { ..request, wheelchairs: request.wheelchairs + change }
   }
 }
@@ -74,8 +76,8 @@ pub fn random_asks(edit rng: random.Rng, tower: Tower) -> List<Ask> {
     earlier = copy asks[rng.below(asks.size)]
     match rng.below(6) {
       0 => asks.push(earlier)
-      1 => asks.push(Ask { ..earlier, request: altered(edit rng, earlier.request) })
-      2 => asks.push(Ask { id: "odd-{i}", request: altered(edit rng, earlier.request) })
+      1 => asks.push(Ask { ..earlier, request: altered(edit rng, tower, earlier.request) })
+      2 => asks.push(Ask { id: "odd-{i}", request: altered(edit rng, tower, earlier.request) })
       else => {}
     }
   }

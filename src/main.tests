@@ -147,6 +147,7 @@ fn flags_for(tower: Tower) -> List<Text> {
     --door-close-ms {tower.door_close_ms} --person-ms {tower.person_ms}
     --wheelchair-ms {tower.wheelchair_ms} --allowance-ms {tower.allowance_ms}
     --stop-penalty-ms {tower.stop_penalty_ms} --wait-weight {tower.wait_weight}
+    --longest-gap-ms {tower.longest_gap_ms}
     {if tower.stay_when_idle { "--stay-when-idle" } else { "" }}
     """
   flags.words().map(word => copy word)

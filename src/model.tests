@@ -29,6 +29,11 @@ fn Model.first_reply(edit self, ask: Ask) -> Text {
   if mistake(@bank.tower, ask.request) is some(reason) { return "refused {ask.id} {reason}\n" }
 
   Request { time, from, to, people, wheelchairs } = ask.request
+  has_clock = @first_replies.any(((_, reply)) => reply.starts_with("assigned"))
+  if has_clock and time > @bank.clock + @bank.tower.longest_gap_ms {
+    return "refused {ask.id} too_far_ahead\n"
+  }
+
   plans = @bank.cars.map(car => copy car.route.steps)
   _ = @bank.advance(time)
   for i, plan in plans {

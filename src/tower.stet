@@ -6,26 +6,28 @@ pub type People = Int where 1 <= it <= 200
 pub type CarCount = Int where 1 <= it <= 26
 pub type Weight = Int where 1 <= it <= 100
 
-// Every time is in milliseconds, and a setting can be up to a day.
+// Every time is in milliseconds. A setting can be up to a day, and a gap as long as any recording.
 pub type Span = Int where 0 <= it <= 86_400_000
 pub type NonzeroSpan = Int where 1 <= it <= 86_400_000
+pub type Gap = Int where 1 <= it <= 1_000_000_000_000_000
 
 pub data Tower is cli.Cli {
   lowest_floor: Floor = 0,
   highest_floor: Floor = 20,
-  lobby: Floor = 0,                // the floor where the cars start, and return when idle
-  cars: CarCount = 6,              // how many cars, lettered from A
-  capacity: People = 16,           // how many people a car holds
-  floor_ms: NonzeroSpan = 1500,    // to travel one floor
-  door_open_ms: Span = 2000,       // for the doors to open
-  door_hold_ms: Span = 3000,       // that the doors stay open after the last person
-  door_close_ms: Span = 2500,      // for the doors to close
-  person_ms: Span = 1000,          // for each person to get on, or off
-  wheelchair_ms: Span = 6000,      // extra for each wheelchair user to get on, or off
-  allowance_ms: Span = 30_000,     // the most that later requests may delay a party, in total
-  stop_penalty_ms: Span = 10_000,  // what one more stop costs, as a delay to one person
-  wait_weight: Weight = 1,         // how many times as much waiting costs as riding
-  stay_when_idle: Bool = false,    // leave an idle car where it is
+  lobby: Floor = 0,                  // the floor where the cars start, and return when idle
+  cars: CarCount = 6,                // how many cars, lettered from A
+  capacity: People = 16,             // how many people a car holds
+  floor_ms: NonzeroSpan = 1500,      // to travel one floor
+  door_open_ms: Span = 2000,         // for the doors to open
+  door_hold_ms: Span = 3000,         // that the doors stay open after the last person
+  door_close_ms: Span = 2500,        // for the doors to close
+  person_ms: Span = 1000,            // for each person to get on, or off
+  wheelchair_ms: Span = 6000,        // extra for each wheelchair user to get on, or off
+  allowance_ms: Span = 30_000,       // the most that later requests may delay a party, in total
+  stop_penalty_ms: Span = 10_000,    // what one more stop costs, as a delay to one person
+  wait_weight: Weight = 1,           // how many times as much waiting costs as riding
+  stay_when_idle: Bool = false,      // leave an idle car where it is
+  longest_gap_ms: Gap = 86_400_000,  // the most that a request's time may be ahead of the clock
 }
   where lowest_floor <= lobby <= highest_floor,
     "--lobby must be between --lowest-floor and --highest-floor"
