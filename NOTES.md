@@ -1,11 +1,6 @@
 # Notes
 
 ## Open questions
-- **Should a time far in the future be believed?** It is, since a recording may have long gaps. So
-  one wrong time, from any keypad, spoils the rest of the run. The rides in hand count as done, and
-  no car moves again until a request's time passes the wrong one. Later requests show very long
-  waits until the plans are full, at 3000 parties by default, and then every one is `busy`. The
-  alternative is a setting for the longest gap, past which a request is `bad_time`.
 - **Is the allowance for each new assignment, or in total?** In total, which is the safer reading:
   it's measured from the times first planned for a party, so many small delays can't add up past it.
   It covers both the pickup and the arrival.
@@ -29,11 +24,14 @@
 5. A plan can really be run: it leaves time for travel, doors, boarding and wheelchairs, and puts
    nothing new in the past.
 6. I'm never carried away from my destination.
+7. A request that's refused as too far ahead changes nobody's car or times, and the clock never
+   jumps by more than the longest gap once it has started.
 
 ## Other rules
 - A request whose time is before the latest one is planned from that latest time. Its wait still
   counts from its own.
-- A request that's refused as making no sense doesn't move the clock.
+- A request that's refused as making no sense doesn't move the clock, or start it. One that's `busy`
+  does move it.
 - A refusal is repeated just as a car is, so a corrected request needs a new id. Only a `malformed`
   line leaves its id free.
 - A request with a known id but another time is `id_reused`, and isn't a retransmission.

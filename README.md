@@ -25,6 +25,7 @@ travel, doors, people and wheelchairs, and these for dispatch.
 | `--stop-penalty-ms` | 10000 | What one more stop costs, as a delay to one person |
 | `--wait-weight` | 1 | How many times as much waiting costs as riding |
 | `--stay-when-idle` | off | Leaves an idle car where it is. Otherwise it returns to the lobby |
+| `--longest-gap-ms` | 86400000, a day | The most that a request's time may be ahead of the clock |
 
 The server tries the pickup at each place in each car's plan where it wouldn't jump the line. From
 there the party rides through every planned stop on its way or, if the car was empty, may go
@@ -49,7 +50,7 @@ Each datagram is one line of text, of up to 512 bytes. All times are in millisec
 - ID is unique to the request, and has up to 64 letters, digits and `-_.:`. A keypad that hears
   nothing sends the same line again.
 - TIME is from 0 to 10^15, counted from midnight, 1970 or anything else. The clock never goes back,
-  so restart the server after a time that's far ahead by mistake, or before an earlier recording.
+  so restart the server before an earlier recording.
 - WHEELCHAIRS is how many of the PEOPLE use one.
 - WAIT is from TIME until the party starts to get on. A journey lasts until it starts to get off,
   and a delay is how much later than first planned it does either.
@@ -59,9 +60,18 @@ Each datagram is one line of text, of up to 512 bytes. All times are in millisec
 | `malformed` | The line can't be read. If its id can't be, the reply has `?` there |
 | `bad_time`, `no_such_floor`, `same_floor` | The time or a floor is out of range, or the trip goes nowhere |
 | `bad_party`, `party_too_large` | The numbers of people and wheelchairs make no sense, or don't fit in a car |
+| `too_far_ahead` | The request makes sense, but its time is more than `--longest-gap-ms` after the clock |
 | `id_reused` | A different request had this id |
 | `busy` | Every car's plan is full, at about 500 parties. Ask later, with a new id |
 | `full` | The server has answered a million requests, which take about 170 MB. Restart it |
+
+The clock starts with the first request that's given a car. The server can't know which times are
+mistakes, so `too_far_ahead` has limits:
+- A wrong first time is still believed, and so is a wrong time within the gap. If it's too late, the
+  requests after it show long waits, and are `busy` once the plans fill. If a first time is more
+  than the gap too early, they're all `too_far_ahead`. Either way, restart the server.
+- A recording with a real pause that's longer than the gap needs a higher setting. A refusal doesn't
+  move the clock, so everything after the pause would be refused.
 
 ## What's proved, and what's tested
 
@@ -74,13 +84,16 @@ Proved, for all settings and requests:
 - A retransmitted request gets the same answer and changes nothing, and no answer is forgotten. Any
   other request with that id is `id_reused`, and changes nothing either.
 - The wait in an answer is the one in that car's plan, and the pickup isn't in the past.
-- A new request gets a car unless it makes no sense, every car's plan is full, or a million have
-  been answered. The reason that it's refused for is true of it.
+- A new request gets a car unless it makes no sense, it's too far ahead, every car's plan is full,
+  or a million have been answered. The reason that it's refused for is true of it.
+- Once anybody has been given a car, the clock never jumps by more than the longest gap. A request
+  that's `too_far_ahead` changes neither the clock nor any car's plan.
 - Every plan leaves time for travel, doors, people and wheelchairs. Between its stops a car heads
   for the next one at the set speed, and an idle one returns to the lobby or stays, as it's set to.
 - Each move in a plan takes everyone in the car toward their floor, and never past it.
-- A new request adds its party to the report's `people` once if it gets a car. If it makes no sense
-  or is `busy`, it adds one to `refused` instead. No other answer changes either figure.
+- A new request adds its party to the report's `people` once if it gets a car. If it makes no sense,
+  or is `too_far_ahead` or `busy`, it adds one to `refused` instead. No other answer changes either
+  figure.
 - Each ride that's read from a datagram is put to the dispatcher, unchanged. The text of its answer,
   or of the report that was asked for, is what's sent back, once, to whoever asked.
 
@@ -92,7 +105,7 @@ Only tested:
   are compared with a plain search, and what the cars go on to do is audited against the rules.
 - That riders are grouped by destination, on a few crowds.
 - Whether a party finds the doors still held, or has them reopened.
-- The report's waits, journeys and delays, and which reason is given when several are true. Random
+- The report's waits, journeys and delays, and which flaw is named when there are several. Random
   crowds with retransmissions, mistakes, late requests and full plans are compared with a model.
 - The text of the datagrams, that the flags become the settings, and that the cars start empty at
   the lobby. Random crowds and settings go through main, and are compared with the same model.

@@ -8,7 +8,12 @@ import ./step { Step }
 import ./tower { Tower }
 import ./trip { Time, Trip }
 
-pub type Bank { pub readonly tower: Tower, pub readonly clock: Time, pub readonly cars: List<Car> }
+pub type Bank {
+  pub readonly tower: Tower,
+  pub readonly clock: Time,
+  pub readonly cars: List<Car>,
+  pub readonly has_started: Bool = false,  // whether any trip has been given a car
+}
   claim @cars.size == @tower.cars
   claim every car in @cars { car.route.tower == @tower }
   claim every car in @cars {
@@ -17,6 +22,11 @@ pub type Bank { pub readonly tower: Tower, pub readonly clock: Time, pub readonl
 
 pub fn Bank.new(tower: Tower) -> Bank {
   Bank { tower, clock: 0, cars: List.filled(tower.cars, Car(tower)) }
+}
+
+// A recording may start at any time, so there's nothing to measure from before its first trip.
+pub fn Bank.is_too_far_ahead(self, time: Time) -> Bool {
+  @has_started and time - @clock > @tower.longest_gap_ms
 }
 
 // The first `done` steps of `was` were due by `clock`, and `now` starts where the car has got to
@@ -45,6 +55,7 @@ pub spec fn people_waiting(cars: [Car]) -> Int {
 // did on the way.
 pub fn Bank.advance(edit self, time: Time) -> List<Step> {
   claim @tower == old @tower and @clock == max(old @clock, time)
+  claim @has_started == old @has_started
   claim every i, car in @cars { only_loses_due_steps((old @cars)[i], car, @clock) }
   claim people_picked_up(result) + people_waiting(@cars) == people_waiting(old @cars)
 
@@ -79,6 +90,7 @@ pub data Assignment { car: Size, wait: Int, pickup: Size, dropoff: Size }
 pub fn Bank.assign(edit self, trip: Trip) -> Assignment? {
   require trip.people <= @tower.capacity and trip.time <= @clock
   claim @tower == old @tower and @clock == old @clock
+  claim @has_started == (old @has_started or result is not none)
   claim (result is none) == every each in old @cars { each.is_full() }
   claim if result is some(chosen) { chosen.car < @cars.size }
 
@@ -115,5 +127,6 @@ pub fn Bank.assign(edit self, trip: Trip) -> Assignment? {
   proof rules.adds_its_people(@cars[best_car].route.steps, car.route.steps, trip, pickup, dropoff)
   wait = car.route.steps[pickup].at - trip.time
   @cars[best_car] = car
+  @has_started = true
   Assignment { car: best_car, wait, pickup, dropoff }
 }

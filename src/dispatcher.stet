@@ -13,7 +13,13 @@ const max_requests = 1_000_000
 
 pub shared port Shared = SharedState<Dispatcher>
 
-pub type Answer = assigned(car: Size, wait: Int) | flawed(Flaw) | busy | id_reused | full
+pub type Answer =
+  | assigned(car: Size, wait: Int)
+  | flawed(Flaw)
+  | too_far_ahead
+  | busy
+  | id_reused
+  | full
 
 data Exchange { request: Request, answer: Answer }
 
@@ -24,6 +30,9 @@ pub type Dispatcher {
   refused: Int = 0,
 }
   claim @answered.size() <= max_requests
+
+  // The clock has started exactly when somebody has been given a car.
+  claim if @bank.has_started { head_count(@bank, @done) > 0 } else { head_count(@bank, @done) == 0 }
 
   // Whatever methods are added, none changes the settings, turns the clock back or forgets an
   // answer.
@@ -64,12 +73,13 @@ spec fn gains_party(was: Car, now: Car, clock: Int, request: Request, wait: Int)
   }
 }
 
-// All that a new request may do to the cars. One that makes sense moves the clock on to its time,
-// and adds its party to the car that the answer names, if there is one.
+// All that a new request may do to the cars. One that makes sense and isn't too far ahead moves the
+// clock on to its time, and adds its party to the car that the answer names, if there is one.
 spec fn carries_out(was: Bank, now: Bank, request: Request, answer: Answer) -> Bool {
-  if answer is :flawed(_) | :id_reused | :full { return now == was }
+  if answer is :flawed(_) | :too_far_ahead | :id_reused | :full { return now == was }
   now.tower == was.tower
     and now.clock == max(was.clock, request.time)
+    and now.has_started == (was.has_started or answer is :assigned(_, _))
     and now.cars.size == was.cars.size
     and every i in 0..now.cars.size {
       if answer is :assigned(car, wait) and car == i {
@@ -80,12 +90,16 @@ spec fn carries_out(was: Bank, now: Bank, request: Request, answer: Answer) -> B
     }
 }
 
-// The answer is the one that the request deserves from the cars, which are as it leaves them.
-spec fn is_fair(bank: Bank, request: Request, answer: Answer) -> Bool {
+// The answer is the one that the request deserves. It finds the bank as `was`, and leaves it as
+// `now`.
+spec fn is_fair(was: Bank, now: Bank, request: Request, answer: Answer) -> Bool {
+  is_sensible = makes_sense(request, was.tower)
+  is_within_gap = not was.has_started or request.time <= was.clock + was.tower.longest_gap_ms
   match answer {
-    :assigned(_, _) => makes_sense(request, bank.tower)
-    :flawed(flaw) => has_flaw(request, bank.tower, flaw)
-    :busy => makes_sense(request, bank.tower) and every car in bank.cars { car.is_full() }
+    :assigned(_, _) => is_sensible and is_within_gap
+    :flawed(flaw) => has_flaw(request, was.tower, flaw)
+    :too_far_ahead => is_sensible and not is_within_gap
+    :busy => is_sensible and is_within_gap and every car in now.cars { car.is_full() }
     :id_reused | :full => false
   }
 }
@@ -121,7 +135,7 @@ pub fn Dispatcher.answer(edit self, id: Str, request: Request) -> Answer {
   // A new request is only refused for a reason that's true, so any other gets a car.
   claim if not (old @answered).has(id) {
     if (old @answered).size() < 1_000_000 {
-      is_fair(@bank, request, result)
+      is_fair(old @bank, @bank, request, result)
     } else {
       result is :full
     }
@@ -136,7 +150,7 @@ pub fn Dispatcher.answer(edit self, id: Str, request: Request) -> Answer {
     more_refused = @refused - old @refused
     match result {
       :assigned(_, _) => more_people == request.people and more_refused == 0
-      :flawed(_) | :busy => more_people == 0 and more_refused == 1
+      :flawed(_) | :too_far_ahead | :busy => more_people == 0 and more_refused == 1
       :id_reused | :full => more_people == 0 and more_refused == 0
     }
   }
@@ -153,11 +167,12 @@ pub fn Dispatcher.answer(edit self, id: Str, request: Request) -> Answer {
 }
 
 fn decide(edit bank: Bank, edit done: Tally, request: Request) -> Answer {
-  claim is_fair(bank, request, result) and carries_out(old bank, bank, request, result)
+  claim is_fair(old bank, bank, request, result) and carries_out(old bank, bank, request, result)
   claim head_count(bank, done)
     == head_count(old bank, old done) + if result is :assigned(_, _) { request.people } else { 0 }
 
   trip = request.to_trip(bank.tower) catch flaw { return :flawed(flaw) }
+  if bank.is_too_far_ahead(trip.time) { return :too_far_ahead }
   done.add(bank.advance(trip.time))
   chosen = bank.assign(trip) else return :busy
   :assigned(chosen.car, chosen.wait)

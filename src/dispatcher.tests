@@ -12,12 +12,13 @@ test "a full plan refuses a party, and a late copy of its request can't add it" 
   for i in 0..500 { expect dispatcher.answer("{i}", request) is :assigned(0, _) }
 
   expect dispatcher.answer("extra", request) == :busy
+  expect dispatcher.answer("mistyped", Request { ..request, time: 99_000_000 }) == :too_far_ahead
   expect dispatcher.answer("later", Request { ..request, time: 60_000 }) is :assigned(0, _)
-  expect dispatcher.answer("last", Request { ..request, time: 99_000_000 }) == :assigned(0, 200)
+  expect dispatcher.answer("last", Request { ..request, time: 86_000_000 }) == :assigned(0, 200)
   expect dispatcher.answer("extra", request) == :busy
 
   report = dispatcher.report()
-  expect report.tally.people == 502 * 4 and report.refused == 1
+  expect report.tally.people == 502 * 4 and report.refused == 2
 }
 
 test "a request that makes no sense doesn't move the clock" {
@@ -37,7 +38,7 @@ test "a request from long before the clock waits its turn behind those in the pl
   expect dispatcher.report().tally.people == 8
 }
 
-test "after one time that's far ahead, no plan moves on, and so they fill up" {
+test "a first time that's far ahead is believed, so no plan moves on, and they fill up" {
   var dispatcher = with_one_car()
   request = Request { time: 306_000_000, from: 0, to: 3, people: 4 }
   expect dispatcher.answer("mistyped", request) == :assigned(0, 200)

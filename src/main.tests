@@ -114,6 +114,33 @@ test "a time with one digit too many is refused, and spoils nothing" {
   })
 }
 
+test "exactly the longest gap is allowed, and a refusal stands once the clock has caught up" {
+  with_server(["--longest-gap-ms", "60000"], () => {
+    expect ask("ride a 0 0 5 1") == "assigned a A 2000\n"
+    expect ask("ride b 60001 0 5 1") == "refused b too_far_ahead\n"
+    expect ask("ride c 60000 0 5 1") == "assigned c A 2000\n"
+    expect ask("ride b 60001 0 5 1") == "refused b too_far_ahead\n"
+    expect ask("ride d 120000 0 5 1") == "assigned d A 2000\n"
+  })
+}
+
+test "a refusal doesn't start the clock, and another flaw is named before a time far ahead" {
+  with_server([], () => {
+    expect ask("ride a 5 0 99 1") == "refused a no_such_floor\n"
+    expect ask("ride b 1800000000000 0 5 1") == "assigned b A 2000\n"
+    expect ask("ride c 18000000000000 3 3 1") == "refused c same_floor\n"
+    expect ask("ride d 1800086400001 0 5 1") == "refused d too_far_ahead\n"
+    expect ask("ride e 1800086400000 0 5 1") == "assigned e A 2000\n"
+  })
+}
+
+test "the highest setting for the gap lets the first time there is be followed by the last" {
+  with_server(["--longest-gap-ms", "1000000000000000"], () => {
+    expect ask("ride a 0 0 5 1") == "assigned a A 2000\n"
+    expect ask("ride b 1000000000000000 0 5 1") == "assigned b A 2000\n"
+  })
+}
+
 test "the report counts each person once, whether their ride is planned or over" {
   with_server(["--cars", "1"], () => {
     expect ask("report")

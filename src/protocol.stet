@@ -45,6 +45,7 @@ pub fn answer_text(id: Str, answer: Answer) -> Text {
   match answer {
     :assigned(car, wait) => "assigned {id} {Char(u8('A' + car))} {wait}\n"
     :flawed(flaw) => refusal_text(id, flaw.name)
+    :too_far_ahead => refusal_text(id, "too_far_ahead")
     :busy => refusal_text(id, "busy")
     :id_reused => refusal_text(id, "id_reused")
     :full => refusal_text(id, "full")
