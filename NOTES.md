@@ -1,21 +1,10 @@
 # Notes
 
 ## Open questions
-- **Is the allowance for each new assignment, or in total?** In total, which is the safer reading:
-  it's measured from the times first planned for a party, so many small delays can't add up past it.
-  It covers both the pickup and the arrival.
-- **Does a wheelchair take more room?** The spec only gives it more time, so its user counts as one
-  person. The extra time applies to getting off as well as on.
-- **Should a party that's larger than a car be split?** It's refused, since a reply names one car.
-- **May a new party make a car pass a planned stop on its way, and come back to it?** Only if it
-  goes straight to its floor in a car that was empty. So a cheaper plan that keeps the allowance is
-  sometimes missed. Trying those too would shorten some journeys, and lengthen the waits of those
-  who are passed.
-- **Should answers survive a restart?** They don't. One run of the server is one trial of one set of
-  settings.
+None.
 
 ## Rules that must always hold
-1. No car is ever planned to carry more people than it holds.
+1. No car is ever planned to carry more than fits in it, counting each wheelchair's places.
 2. However many people ask after me, I'm picked up and dropped off no later than first planned, plus
    the allowance.
 3. If my keypad sends my request again, I get the same answer, and nobody is added to any car.
@@ -28,6 +17,11 @@
    jumps by more than the longest gap once it has started.
 
 ## Other rules
+- A wheelchair user takes `--wheelchair-places` places in all, and everyone else takes one. Boarding
+  times, the cost of a choice and the report count people, and not places.
+- A wheelchair's extra time applies to getting off as well as on.
+- A party that needs more places than a car has is refused, and isn't split.
+- A party that shares a car doesn't make it pass a planned stop, even if that would be cheaper.
 - A request whose time is before the latest one is planned from that latest time. Its wait still
   counts from its own.
 - A request that's refused as making no sense doesn't move the clock, or start it. One that's `busy`
