@@ -16,11 +16,13 @@ Then replay a recording from another terminal. This one is made up:
     totals people=273 mean_wait=24598 longest_wait=84303 mean_journey=60853 longest_delay=30000 refused=0
 
 To try other settings, stop the server and start it again. It keeps nothing between runs.
-`tmp/main serve --help` lists the settings: the floors, the cars and their capacity, the times for
-travel, doors, people and wheelchairs, and these for dispatch.
+`tmp/main serve --help` lists the settings: the floors, the cars, the times for travel, doors,
+people and wheelchairs, and these.
 
 | Setting | Default | What it does |
 |-|-|-|
+| `--capacity` | 16 | How many places a car has |
+| `--wheelchair-places` | 3 | How many places a wheelchair user takes in all. Everyone else takes one |
 | `--allowance-ms` | 30000 | The most that later requests may delay a party's pickup or arrival, in total |
 | `--stop-penalty-ms` | 10000 | What one more stop costs, as a delay to one person |
 | `--wait-weight` | 1 | How many times as much waiting costs as riding |
@@ -59,7 +61,7 @@ Each datagram is one line of text, of up to 512 bytes. All times are in millisec
 |-|-|
 | `malformed` | The line can't be read. If its id can't be, the reply has `?` there |
 | `bad_time`, `no_such_floor`, `same_floor` | The time or a floor is out of range, or the trip goes nowhere |
-| `bad_party`, `party_too_large` | The numbers of people and wheelchairs make no sense, or don't fit in a car |
+| `bad_party`, `party_too_large` | The numbers of people and wheelchairs make no sense, or need more places than a car has |
 | `too_far_ahead` | The request makes sense, but its time is more than `--longest-gap-ms` after the clock |
 | `id_reused` | A different request had this id |
 | `busy` | Every car's plan is full, at about 500 parties. Ask later, with a new id |
@@ -76,7 +78,8 @@ mistakes, so `too_far_ahead` has limits:
 ## What's proved, and what's tested
 
 Proved, for all settings and requests:
-- No car is planned over capacity at any point, counting heads from the parties in its plan.
+- No car is planned over capacity at any point, counting the places of the parties in its plan, and
+  so of each wheelchair.
 - No pickup or dropoff is planned later than it first was, plus the allowance.
 - A new request that's given a car adds one pickup and a later dropoff to that car, and nothing to
   any other. No request drops anybody, changes anybody's first planned times or turns the clock

@@ -88,7 +88,7 @@ pub data Assignment { car: Size, wait: Int, pickup: Size, dropoff: Size }
 // Adds the trip to the car where it costs least, or the first of those that tie. Returns none if
 // every car's plan is full.
 pub fn Bank.assign(edit self, trip: Trip) -> Assignment? {
-  require trip.people <= @tower.capacity and trip.time <= @clock
+  require trip.places(@tower) <= @tower.capacity and trip.time <= @clock
   claim @tower == old @tower and @clock == old @clock
   claim @has_started == (old @has_started or result is not none)
   claim (result is none) == every each in old @cars { each.is_full() }

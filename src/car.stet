@@ -1,10 +1,10 @@
 // One car, and the search for the cheapest place for a trip in its plan.
-import ./riders { drops_everyone_off, riders_of }
+import ./riders { drops_everyone_off, places_taken_by }
 import ./route { Route }
-import ./rules { adds_trip, people_aboard, position_before }
+import ./rules { adds_trip, places_taken, position_before }
 import ./step { Call, Step }
 import ./tower { Tower }
-import ./trip { Trip }
+import ./trip { Trip, places_of }
 
 // This is 500 waiting parties. It limits how long one search can take.
 const max_steps = 1000
@@ -12,21 +12,22 @@ const max_steps = 1000
 pub type Car { pub readonly route: Route }
   // Its plan ends with everyone dropped off.
   claim @route.end().load == 0
-  claim drops_everyone_off(@route.steps)
+  claim drops_everyone_off(@route.tower, @route.steps)
 
 pub fn Car.new(tower: Tower) -> Car { Car { route: Route(tower) } }
 
-// Counts heads from the parties in the plan, and doesn't rely on the loads that the code keeps.
+// Counts places from the parties in the plan, and doesn't rely on the loads that the code keeps.
 pub proof fn is_never_overfull(car: Car, done: Size) {
   require done <= car.route.steps.size
-  claim people_aboard(car.route.steps[done..]) <= car.route.tower.capacity
+  claim places_taken(car.route.tower, car.route.steps[done..]) <= car.route.tower.capacity
 
-  load_is_head_count(car, done)
+  load_is_places_taken(car, done)
 }
 
 // The move to each step takes everyone who's in the car toward their floor, and never past it.
 pub proof fn never_carries_away(car: Car, done: Size, trip: Trip) {
-  require done < car.route.steps.size and riders_of(trip, car.route.steps[done..]) > 0
+  require done < car.route.steps.size
+    and places_taken_by(car.route.tower, trip, car.route.steps[done..]) > 0
   decreases car.route.steps.size - done
 
   spec before = position_before(car.route.start, car.route.steps, done)
@@ -38,17 +39,19 @@ pub proof fn never_carries_away(car: Car, done: Size, trip: Trip) {
     before.floor >= next >= trip.to
   }
 
-  load_is_head_count(car, done)
-  if riders_of(trip, car.route.steps[done + 1..]) > 0 { never_carries_away(car, done + 1, trip) }
+  load_is_places_taken(car, done)
+  if places_taken_by(car.route.tower, trip, car.route.steps[done + 1..]) > 0 {
+    never_carries_away(car, done + 1, trip)
+  }
 }
 
-proof fn load_is_head_count(car: Car, done: Size) {
+proof fn load_is_places_taken(car: Car, done: Size) {
   require done <= car.route.steps.size
   decreases car.route.steps.size - done
-  claim people_aboard(car.route.steps[done..])
+  claim places_taken(car.route.tower, car.route.steps[done..])
     == position_before(car.route.start, car.route.steps, done).load
 
-  if done < car.route.steps.size { load_is_head_count(car, done + 1) }
+  if done < car.route.steps.size { load_is_places_taken(car, done + 1) }
 }
 
 pub fn Car.is_full(self) -> Bool {
@@ -60,7 +63,7 @@ pub fn Car.is_full(self) -> Bool {
 
 pub fn Car.advance(edit self, now: Int) -> List<Step> {
   begun = @route.advance(now)
-  proof riders.rest_drops_everyone_off((old @route).steps, begun.size)
+  proof riders.rest_drops_everyone_off(@route.tower, (old @route).steps, begun.size)
   prove @route.steps == (old @route).steps[begun.size..]
   begun
 }
@@ -77,7 +80,7 @@ pub spec fn is_offer_of(offer: Offer, car: Car, trip: Trip) -> Bool {
 // tie.
 pub fn Car.best_offer(self, trip: Trip) -> Offer? {
   claim if result is some(offer) { is_offer_of(offer, self, trip) }
-  claim if trip.people <= @route.tower.capacity { (result is none) == @is_full() }
+  claim if places_of(@route.tower, trip) <= @route.tower.capacity { (result is none) == @is_full() }
 
   if @is_full() { return none }
   steps = @route.steps
@@ -97,7 +100,7 @@ pub fn Car.best_offer(self, trip: Trip) -> Offer? {
       route = @route.with_trip(trip, pickup, dropoff) else continue
       added = cost(route) - cost_now
       if best is some(offer) and offer.cost <= added { continue }
-      proof riders.still_drops_everyone_off(steps, route.steps, trip, pickup, dropoff)
+      proof riders.still_drops_everyone_off(route.tower, steps, route.steps, trip, pickup, dropoff)
       best = Offer { car: Car { route }, pickup, dropoff, cost: added }
     }
   }

@@ -2,7 +2,7 @@
 // search of every allowed place, and by an audit of what the cars went on to do.
 import random
 import ./bank { Bank }
-import ./draws { random_crowd, random_tower }
+import ./draws { random_crowd, random_tower, room_for }
 import ./route { Route }
 import ./step { Step }
 import ./tower { Tower }
@@ -42,7 +42,7 @@ fn transfer_time(tower: Tower, trip: Trip) -> Int {
 
 // Says whether the riders fit, all go one way, and would be taken that way by a move.
 fn may_carry(tower: Tower, aboard: [Trip], from: Int, to: Int) -> Bool {
-  aboard.sum(trip => trip.people) <= tower.capacity
+  aboard.sum(trip => room_for(tower, trip.people, trip.wheelchairs)) <= tower.capacity
     and aboard.all(trip => heading(trip) == heading(aboard[0]))
     and aboard.all(trip => (to - from) * heading(trip) >= 0 and (trip.to - to) * heading(trip) >= 0)
 }

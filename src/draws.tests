@@ -13,6 +13,7 @@ pub fn random_tower(edit rng: random.Rng) -> Tower {
     lobby: pick(edit rng, [-2, 0, 5]),
     cars: pick(edit rng, [1, 1, 2, 2, 3, 8]),
     capacity: pick(edit rng, [1, 3, 8, 16]),
+    wheelchair_places: pick(edit rng, [1, 1, 2, 3, 8]),
     floor_ms: pick(edit rng, [1, 3]),
     door_open_ms: pick(edit rng, [0, 2]),
     door_hold_ms: pick(edit rng, [0, 3]),
@@ -27,7 +28,13 @@ pub fn random_tower(edit rng: random.Rng) -> Tower {
   }
 }
 
-// Some of the times go backward, as they do when datagrams are reordered, and a few are far out.
+// Adds up a party's places a person at a time.
+pub fn room_for(tower: Tower, people: Int, wheelchairs: Int) -> Int {
+  List.filled_by(people, i => if i < wheelchairs { tower.wheelchair_places } else { 1 }).sum()
+}
+
+// Every party fits in a car. Some of the times go backward, as they do when datagrams are
+// reordered, and a few are far out.
 pub fn random_crowd(edit rng: random.Rng, tower: Tower) -> List<Trip> {
   var trips = List<Trip>(), time = pick(edit rng, [0, 1_800_000_000_000])
   while trips.size < 25 {
@@ -38,7 +45,9 @@ pub fn random_crowd(edit rng: random.Rng, tower: Tower) -> List<Trip> {
     if rng.below(50) == 0 { time += 700_000 }
     lateness = if rng.below(16) == 0 { pick(edit rng, [700_000, 100_000_000_000]) } else { 0 }
     people = 1 + rng.below(min(tower.capacity, pick(edit rng, [3, 3, 16])))
-    wheelchairs = rng.below(people + 1) * rng.below(2)
+    var wheelchairs = rng.below(people + 1) * rng.below(2)
+    while room_for(tower, people, wheelchairs) > tower.capacity { wheelchairs -= 1 }
+
     trips.push(Trip { time: max(time - lateness, 0), from, to, people, wheelchairs })
   }
 

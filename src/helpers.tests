@@ -4,6 +4,7 @@ import ./trip { Time, Trip }
 // Round numbers, so that the tests' times can be worked out by hand.
 pub const small = Tower {
   capacity: 4,
+  wheelchair_places: 2,
   floor_ms: 1000,
   door_open_ms: 200,
   door_hold_ms: 500,

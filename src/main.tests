@@ -88,7 +88,7 @@ test "keypads that ask at once, and repeat each other, don't overfill a car" {
 }
 
 test "a request that can't be served is told why" {
-  with_server([], () => {
+  with_server(["--wheelchair-places", "1"], () => {
     expect ask("ride a -1 0 5 1") == "refused a bad_time\n"
     expect ask("ride b 1000000000000001 0 5 1") == "refused b bad_time\n"
     expect ask("ride c 0 -1 5 1") == "refused c no_such_floor\n"
@@ -141,6 +141,47 @@ test "the highest setting for the gap lets the first time there is be followed b
   })
 }
 
+test "a party that needs more places than a car has is too large" {
+  with_server([], () => {
+    expect ask("ride a 0 0 5 16 16") == "refused a party_too_large\n"
+    expect ask("ride b 0 0 5 7 5") == "refused b party_too_large\n"
+    expect ask("ride c 0 0 5 6 5") == "assigned c A 2000\n"
+    expect ask("ride d 0 0 5 1") == "assigned d B 2000\n"
+    expect ask("report")
+      == "totals people=7 mean_wait=2000 longest_wait=2000 mean_journey=48000"
+        + " longest_delay=0 refused=2\n"
+
+    most = Int.max_value()
+    expect ask("ride e 0 0 5 {most} {most}") == "refused e party_too_large\n"
+  })
+}
+
+test "a wheelchair user and one other fill a car for four" {
+  with_server(["--cars", "1", "--capacity", "4"], () => {
+    expect ask("ride a 0 0 5 1 1") == "assigned a A 2000\n"
+    expect ask("ride b 0 0 5 1") == "assigned b A 9000\n"
+    expect ask("ride c 0 0 5 1") == "assigned c A 48000\n"
+    expect ask("report")
+      == "totals people=3 mean_wait=19666 longest_wait=48000 mean_journey=40333"
+        + " longest_delay=1000 refused=0\n"
+  })
+}
+
+test "a wheelchair that's set to take one place leaves room for the others" {
+  with_server(["--cars", "1", "--capacity", "4", "--wheelchair-places", "1"], () => {
+    expect ask("ride a 0 0 5 1 1") == "assigned a A 2000\n"
+    expect ask("ride b 0 0 5 1") == "assigned b A 9000\n"
+    expect ask("ride c 0 0 5 1") == "assigned c A 10000\n"
+  })
+}
+
+test "room is kept for a wheelchair user who gets on at a later stop" {
+  with_server(["--cars", "1", "--capacity", "4"], () => {
+    expect ask("ride a 0 2 6 1 1") == "assigned a A 5000\n"
+    expect ask("ride b 0 0 9 2") == "assigned b A 49000\n"
+  })
+}
+
 test "the report counts each person once, whether their ride is planned or over" {
   with_server(["--cars", "1"], () => {
     expect ask("report")
@@ -174,7 +215,7 @@ fn flags_for(tower: Tower) -> List<Text> {
     --door-close-ms {tower.door_close_ms} --person-ms {tower.person_ms}
     --wheelchair-ms {tower.wheelchair_ms} --allowance-ms {tower.allowance_ms}
     --stop-penalty-ms {tower.stop_penalty_ms} --wait-weight {tower.wait_weight}
-    --longest-gap-ms {tower.longest_gap_ms}
+    --longest-gap-ms {tower.longest_gap_ms} --wheelchair-places {tower.wheelchair_places}
     {if tower.stay_when_idle { "--stay-when-idle" } else { "" }}
     """
   flags.words().map(word => copy word)

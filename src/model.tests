@@ -1,7 +1,7 @@
 // What the server should reply, written from README.md. It leaves the choice of car to a bank,
 // which crowds.tests checks, and shares no other code with the server.
 import ./bank { Bank }
-import ./draws { Ask }
+import ./draws { Ask, room_for }
 import ./step { Move, Step }
 import ./tower { Tower }
 import ./trip { Request, Trip }
@@ -54,7 +54,7 @@ fn mistake(tower: Tower, request: Request) -> Text? {
 
   if from == to { return "same_floor" }
   if people < max(wheelchairs, 1) or wheelchairs < 0 { return "bad_party" }
-  if people > tower.capacity { "party_too_large" } else { none }
+  if room_for(tower, people, wheelchairs) > tower.capacity { "party_too_large" } else { none }
 }
 
 pub fn Model.report(self) -> Text {

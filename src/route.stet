@@ -4,7 +4,7 @@ import ./rules {
 }
 import ./step { Call, Move, Position, Step }
 import ./tower { Tower }
-import ./trip { Trip }
+import ./trip { Trip, places_of }
 
 pub type Route {
   pub readonly tower: Tower,
@@ -57,7 +57,9 @@ pub fn Route.with_trip(self, trip: Trip, pickup: Size, dropoff: Size) -> Route? 
   }
 
   // A party that fits in an empty car can always go last.
-  claim if pickup == @steps.size and @end().load == 0 and trip.people <= @tower.capacity {
+  claim if pickup == @steps.size
+      and @end().load == 0
+      and places_of(@tower, trip) <= @tower.capacity {
     result is not none
   }
 
@@ -65,7 +67,8 @@ pub fn Route.with_trip(self, trip: Trip, pickup: Size, dropoff: Size) -> Route? 
   var rest = Route { tower: @tower, start: @before(pickup) }
   if not rest.push_new(trip, :board) { return none }
   for i in pickup..dropoff {
-    invariant rest.steps.size == i - pickup + 1 and rest.end().load == @before(i).load + trip.people
+    invariant rest.steps.size == i - pickup + 1
+      and rest.end().load == @before(i).load + places_of(@tower, trip)
     invariant every k in pickup..i { rest.steps[k - pickup + 1].call == @steps[k].call }
 
     if not rest.push(@steps[i].call) { return none }

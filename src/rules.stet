@@ -2,7 +2,7 @@
 // can't change both.
 import ./step { Call, Move, Position, Step }
 import ./tower { Tower }
-import ./trip { Trip }
+import ./trip { Trip, places_of }
 
 pub spec fn floor_of(call: Call) -> Int {
   match call.move {
@@ -11,10 +11,10 @@ pub spec fn floor_of(call: Call) -> Int {
   }
 }
 
-pub spec fn load_change(call: Call) -> Int {
+pub spec fn load_change(tower: Tower, call: Call) -> Int {
   match call.move {
-    :board => call.trip.people
-    :alight => -call.trip.people
+    :board => places_of(tower, call.trip)
+    :alight => -places_of(tower, call.trip)
   }
 }
 
@@ -40,8 +40,8 @@ pub spec fn is_timed(tower: Tower, before: Position, step: Step) -> Bool {
     and step.after.leaves == step.after.opens + tower.door_hold_ms + tower.door_close_ms
 }
 
-pub spec fn is_counted(before: Position, step: Step) -> Bool {
-  step.after.load == before.load + load_change(step.call)
+pub spec fn is_counted(tower: Tower, before: Position, step: Step) -> Bool {
+  step.after.load == before.load + load_change(tower, step.call)
 }
 
 // The car's direction is its latest party's. While anyone is in it, that stays the same, and it
@@ -56,7 +56,9 @@ pub spec fn keeps_direction(before: Position, step: Step) -> Bool {
 }
 
 pub spec fn follows(tower: Tower, before: Position, step: Step) -> Bool {
-  is_timed(tower, before, step) and is_counted(before, step) and keeps_direction(before, step)
+  is_timed(tower, before, step)
+    and is_counted(tower, before, step)
+    and keeps_direction(before, step)
 }
 
 pub spec fn is_new_promise(step: Step, trip: Trip, move: Move) -> Bool {
@@ -116,10 +118,10 @@ pub spec fn is_on_its_way(
     and after.leaves == max(passes, now)
 }
 
-// How many people are in a car that has just these steps left: all who are to get off, apart from
-// those who have yet to get on.
-pub spec fn people_aboard(remaining: [Step]) -> Int {
-  -remaining.sum(step => load_change(step.call))
+// How many places are taken in a car that has just these steps left: those of all who are to get
+// off, apart from those who have yet to get on.
+pub spec fn places_taken(tower: Tower, remaining: [Step]) -> Int {
+  -remaining.sum(step => load_change(tower, step.call))
 }
 
 pub spec fn people_getting_on(call: Call) -> Int {

@@ -15,8 +15,8 @@ pub data Position {
   opens: Int,                // the earliest that someone can get on or off here
   leaves: Int,               // the earliest that it can move, with its doors closed
   is_open: Bool = false,     // whether its doors are open, and not yet closing
-  load: Int = 0,             // how many people are in it
-  is_going_up: Bool = true,  // which way they're going, if there are any
+  load: Int = 0,             // how many of its places are taken
+  is_going_up: Bool = true,  // which way its riders are going, if there are any
 }
 
 // `at` is when the party starts to get on or off.
@@ -42,7 +42,8 @@ fn Position.would_turn_riders(self, call: Call) -> Bool {
 pub fn Position.serve(self, tower: Tower, call: Call) -> Step? {
   trip = call.trip
   at = @ready_at(tower, call.floor())
-  load = if call.move is :board { @load + trip.people } else { @load - trip.people }
+  places = trip.places(tower)
+  load = if call.move is :board { @load + places } else { @load - places }
   if load > tower.capacity { return none }
   if at > call.promised + tower.allowance_ms { return none }
   if @would_turn_riders(call) { return none }

@@ -3,6 +3,7 @@ import cli
 
 pub type Floor = Int where -1000 <= it <= 1000
 pub type People = Int where 1 <= it <= 200
+pub type Places = Int where 1 <= it <= 200
 pub type CarCount = Int where 1 <= it <= 26
 pub type Weight = Int where 1 <= it <= 100
 
@@ -16,7 +17,8 @@ pub data Tower is cli.Cli {
   highest_floor: Floor = 20,
   lobby: Floor = 0,                  // the floor where the cars start, and return when idle
   cars: CarCount = 6,                // how many cars, lettered from A
-  capacity: People = 16,             // how many people a car holds
+  capacity: Places = 16,             // how many places a car has
+  wheelchair_places: Places = 3,     // how many places a wheelchair user takes in all
   floor_ms: NonzeroSpan = 1500,      // to travel one floor
   door_open_ms: Span = 2000,         // for the doors to open
   door_hold_ms: Span = 3000,         // that the doors stay open after the last person

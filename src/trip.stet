@@ -18,6 +18,15 @@ pub spec fn is_trip_for(trip: Trip, request: Request) -> Bool {
     and (trip.people, trip.wheelchairs) == (request.people, request.wheelchairs)
 }
 
+// The room that a party needs, for claims. They don't use `Trip.places`, which they check.
+pub spec fn places_for(tower: Tower, people: Int, wheelchairs: Int) -> Int {
+  (people - wheelchairs) + wheelchairs * tower.wheelchair_places
+}
+
+pub spec fn places_of(tower: Tower, trip: Trip) -> Int {
+  places_for(tower, trip.people, trip.wheelchairs)
+}
+
 pub spec fn has_flaw(request: Request, tower: Tower, flaw: Flaw) -> Bool {
   match flaw {
     :bad_time => not (0 <= request.time <= 1_000_000_000_000_000)
@@ -25,7 +34,7 @@ pub spec fn has_flaw(request: Request, tower: Tower, flaw: Flaw) -> Bool {
       or max(request.from, request.to) > tower.highest_floor
     :same_floor => request.from == request.to
     :bad_party => not (request.people >= 1 and 0 <= request.wheelchairs <= request.people)
-    :party_too_large => request.people > tower.capacity
+    :party_too_large => places_for(tower, request.people, request.wheelchairs) > tower.capacity
   }
 }
 
@@ -40,15 +49,23 @@ pub fn Request.to_trip(self, tower: Tower) -> Trip fails Flaw {
   }
 
   claim if succeeds {
-    is_trip_for(result, self) and result.people <= tower.capacity
+    is_trip_for(result, self) and places_of(tower, result) <= tower.capacity
   }
 
   time = Time.of(@time) else fail :bad_time
   if not tower.has_floor(@from) or not tower.has_floor(@to) { fail :no_such_floor }
   if @from == @to { fail :same_floor }
   if @people < 1 or @wheelchairs < 0 or @wheelchairs > @people { fail :bad_party }
+
+  // Everyone takes at least one place, so this also keeps a huge party from overflowing the count.
   if @people > tower.capacity { fail :party_too_large }
-  Trip { time, from: @from, to: @to, people: @people, wheelchairs: @wheelchairs }
+  trip = Trip { time, from: @from, to: @to, people: @people, wheelchairs: @wheelchairs }
+  if trip.places(tower) > tower.capacity { fail :party_too_large }
+  trip
+}
+
+pub fn Trip.places(self, tower: Tower) -> Int {
+  @people + @wheelchairs * (tower.wheelchair_places - 1)
 }
 
 pub fn Trip.is_up(self) -> Bool { @to > @from }
