@@ -113,6 +113,7 @@ Only tested:
 - The text of the datagrams, that the flags become the settings, and that the cars start empty at
   the lobby. Random crowds and settings go through main, and are compared with the same model.
 - The socket, including keypads that ask at once, and datagrams that are empty or too long.
+- That a gap or a wheelchair's places out of range stops the server from starting.
 - The built server at its limits: 26 full plans, one car's slowest search, and a million requests.
 
 Arithmetic is checked for overflow at run time. If a request did hit a bug like that, it would be

@@ -1,0 +1,15 @@
+#!/bin/bash
+# A setting that's out of range stops the server from starting, with a message that names it.
+set -e
+
+expect_rejected() {
+  status=0
+  timeout 10 "$PROGRAM" serve --listen "127.0.0.1:$PORT" "$1" "$2" 2> message || status=$?
+  test $status = 2
+  grep -q -e "$1" message
+}
+
+expect_rejected --wheelchair-places 0
+expect_rejected --wheelchair-places 201
+expect_rejected --longest-gap-ms 0
+expect_rejected --longest-gap-ms 1000000000000001
