@@ -17,13 +17,12 @@ None.
    jumps by more than the longest gap once it has started.
 
 ## Other rules
-- A wheelchair user takes `--wheelchair-places` places in all, and everyone else takes one. Boarding
-  times, the cost of a choice and the report count people, and not places.
+- Boarding times, the cost of a choice and the report count people, and not places.
 - A wheelchair's extra time applies to getting off as well as on.
 - A party that needs more places than a car has is refused, and isn't split.
 - A party that shares a car doesn't make it pass a planned stop, even if that would be cheaper.
-- A request whose time is before the latest one is planned from that latest time. Its wait still
-  counts from its own.
+- A request whose time is before the clock is planned from the clock. Its wait still counts from its
+  own time.
 - A request that's refused as making no sense doesn't move the clock, or start it. One that's `busy`
   does move it.
 - A refusal is repeated just as a car is, so a corrected request needs a new id. Only a `malformed`

@@ -69,17 +69,17 @@ Each datagram is one line of text, of up to 512 bytes. All times are in millisec
 
 The clock starts with the first request that's given a car. The server can't know which times are
 mistakes, so `too_far_ahead` has limits:
-- A wrong first time is still believed, and so is a wrong time within the gap. If it's too late, the
-  requests after it show long waits, and are `busy` once the plans fill. If a first time is more
-  than the gap too early, they're all `too_far_ahead`. Either way, restart the server.
+- A wrong first time is still believed, and so is a wrong time within the gap. If it's ahead of the
+  real time, the requests after it show long waits, and are `busy` once the plans fill. If a first
+  time is more than the gap too early, they're all `too_far_ahead`. Either way, restart the server.
 - A recording with a real pause that's longer than the gap needs a higher setting. A refusal doesn't
   move the clock, so everything after the pause would be refused.
 
 ## What's proved, and what's tested
 
 Proved, for all settings and requests:
-- No car is planned over capacity at any point, counting the places of the parties in its plan, and
-  so of each wheelchair.
+- No car is planned over capacity at any point, counting places from the people and the wheelchairs
+  in its plan.
 - No pickup or dropoff is planned later than it first was, plus the allowance.
 - A new request that's given a car adds one pickup and a later dropoff to that car, and nothing to
   any other. No request drops anybody, changes anybody's first planned times or turns the clock
