@@ -1,12 +1,15 @@
 # Notes
 
 ## Open questions
-None.
+- Should a party pass one whose pickup is less than the doors' opening time away? Such a pickup was
+  already fixed, and the ticket on walks doesn't name that rule, so it still is, even at doors that
+  are held open. With `--cars 1 --keypad far=20000`, after `ride a 0 0 5 1` and
+  `ride b 0 0 5 1 @far`, a party that asks at 18000 walks in. One that asks at 18001 waits for b.
 
 ## Rules that must always hold
 1. No car is ever planned to carry more than fits in it, counting each wheelchair's places.
 2. However many people ask after me, I'm picked up and dropped off no later than first planned, plus
-   the allowance.
+   the allowance. That includes any time that my car is held for someone who's walking to it.
 3. If my keypad sends my request again, I get the same answer, and nobody is added to any car.
 4. Once I'm given a car, that car picks me up and then drops me off. The wait that I'm told is the
    one in its plan.
@@ -15,6 +18,9 @@ None.
 6. I'm never carried away from my destination.
 7. A request that's refused as too far ahead changes nobody's car or times, and the clock never
    jumps by more than the longest gap once it has started.
+8. I'm never planned to get on before I can have reached my car, whoever asks after me.
+9. With no keypads and no walk set, a request that names no keypad gets the reply that it would from
+   a server that knew nothing of walks.
 
 ## Other rules
 - Boarding times, the cost of a choice and the report count people, and not places.
@@ -27,14 +33,25 @@ None.
   does move it.
 - A refusal is repeated just as a car is, so a corrected request needs a new id. Only a `malformed`
   line leaves its id free.
-- A request with a known id but another time is `id_reused`, and isn't a retransmission.
+- A request with a known id but another time or keypad is `id_reused`, and isn't a retransmission.
+  So is one that adds a keypad, or leaves it off.
+- A keypad that wasn't set is `no_such_keypad`, which is named after `party_too_large` and before
+  `too_far_ahead`. An `@` word that isn't last, or has no well-formed name, is `malformed`.
+- A party's walk is its keypad's to that car, or `--walk-ms` if it names none. With any wheelchair
+  it takes `--wheelchair-walk-percent` of that, rounded up. Waits and journeys include the walk.
+- A party reaches a car at its own time plus its walk, or at the clock if that's later. It gets on
+  as soon as it's there and the car is ready. Getting off needs no walk.
+- A car that's early waits at the floor. Open doors stay open, as one stop, and closed ones open
+  just in time. If it's sent elsewhere meanwhile, its doors start to close once their usual hold is
+  over, and no earlier than the clock.
 - A datagram that's too long, or isn't one of the two commands, gets no reply.
 - A tie goes to the earliest letter, and then to the earliest place in that car's plan.
-- At a stop, people get off and then get on, each in the order that they asked. A new party may
-  still fill a gap in an earlier trip than that of a party that asked before it.
+- At a stop, people get off in the order that they asked, and then others get on. A new party gets
+  on after those going its way, but may be put ahead if it reaches the car strictly before every one
+  that it passes. It may also fill a gap in an earlier trip than that of a party that asked first.
 - A car with people in it only takes on those who are going its way.
 - A party walks in while the doors are held, and has them reopened if they're closing.
 - Cars travel at a constant speed. A moving one can be stopped at the next floor that it reaches.
-- A pickup or a dropoff can't be put off once it's less than the doors' opening time away.
+- A pickup or a dropoff can't be put off or passed once it's less than the doors' opening time away.
 - The report counts people and not parties, rounds its means down, and takes unfinished rides as
   they're now planned. Its `refused` counts requests, apart from `malformed`, `id_reused` and `full`.
