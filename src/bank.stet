@@ -86,9 +86,10 @@ pub fn Bank.advance(edit self, time: Time) -> List<Step> {
 pub data Assignment { car: Size, wait: Int, pickup: Size, dropoff: Size }
 
 // Adds the trip to the car where it costs least, or the first of those that tie. Returns none if
-// every car's plan is full.
-pub fn Bank.assign(edit self, trip: Trip) -> Assignment? {
+// every car's plan is full. `walks` has the party's walk to each car.
+pub fn Bank.assign(edit self, trip: Trip, walks: [Int]) -> Assignment? {
   require trip.places(@tower) <= @tower.capacity and trip.time <= @clock
+  require walks.size == @cars.size
   claim @tower == old @tower and @clock == old @clock
   claim @has_started == (old @has_started or result is not none)
   claim (result is none) == every each in old @cars { each.is_full() }
@@ -116,7 +117,7 @@ pub fn Bank.assign(edit self, trip: Trip) -> Assignment? {
     // There's one unless all the cars so far were full.
     invariant (best is none) == every k in 0..i { @cars[k].is_full() }
 
-    offer = each.best_offer(trip) else continue
+    offer = each.best_offer(trip, reaches: max(trip.time + walks[i], @clock)) else continue
     if best is some(cheapest) and cheapest.cost <= offer.cost { continue }
     best = offer
     best_car = i

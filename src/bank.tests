@@ -5,7 +5,7 @@ fn dispatch(trips: [Trip], tower: Tower = Tower { ..small, cars: 2 }) -> List<(I
   var bank = Bank(tower), answers = List<(Int, Int)>()
   for trip in trips {
     _ = bank.advance(trip.time)
-    chosen = bank.assign(trip) else panic("the cars have room")
+    chosen = bank.assign(trip, List.filled(tower.cars, 0)) else panic("the cars have room")
     answers.push((chosen.car, chosen.wait))
   }
 

@@ -76,9 +76,9 @@ pub spec fn is_offer_of(offer: Offer, car: Car, trip: Trip) -> Bool {
     and adds_trip(car.route.steps, offer.car.route.steps, trip, offer.pickup, offer.dropoff)
 }
 
-// Tries each place to pick the party up, and returns the cheapest, or the earliest of those that
-// tie.
-pub fn Car.best_offer(self, trip: Trip) -> Offer? {
+// Tries each place to pick up a party that gets to the car at `reaches`, and returns the cheapest,
+// or the earliest of those that tie.
+pub fn Car.best_offer(self, trip: Trip, reaches: Int = 0) -> Offer? {
   claim if result is some(offer) { is_offer_of(offer, self, trip) }
   claim if places_of(@route.tower, trip) <= @route.tower.capacity { (result is none) == @is_full() }
 
@@ -97,7 +97,7 @@ pub fn Car.best_offer(self, trip: Trip) -> Offer? {
     can_go_straight = pickup < last and @route.before(pickup).load == 0
     dropoffs: List<Size> = if can_go_straight { [pickup, last] } else { [last] }
     for dropoff in dropoffs {
-      route = @route.with_trip(trip, pickup, dropoff) else continue
+      route = @route.with_trip(trip, pickup, dropoff, reaches) else continue
       added = cost(route) - cost_now
       if best is some(offer) and offer.cost <= added { continue }
       proof riders.still_drops_everyone_off(route.tower, steps, route.steps, trip, pickup, dropoff)

@@ -2,14 +2,15 @@
 // search of every allowed place, and by an audit of what the cars went on to do.
 import random
 import ./bank { Bank }
-import ./draws { random_crowd, random_tower, room_for }
+import ./draws { random_crowd, random_tower, random_walks, room_for }
 import ./route { Route }
 import ./step { Step }
 import ./tower { Tower }
 import ./trip { Trip }
 
-// A party gets on or off. It has no deadline if it's the new one.
-data Event { trip: Trip, is_boarding: Bool, deadline: Int? = none }
+// A party gets on or off. It has no deadline if it's the new one. `reaches` is when one that's
+// getting on has walked to the car.
+data Event { trip: Trip, is_boarding: Bool, deadline: Int? = none, reaches: Int = 0 }
 
 fn Event.floor(self) -> Int {
   if @is_boarding { @trip.from } else { @trip.to }
@@ -19,7 +20,8 @@ fn heading(trip: Trip) -> Int { (trip.to - trip.from).sign() }
 
 fn event_of(tower: Tower, step: Step) -> Event {
   deadline = step.call.promised + tower.allowance_ms
-  Event { trip: step.call.trip, is_boarding: step.call.move is :board, deadline }
+  reaches = step.call.reaches
+  Event { trip: step.call.trip, is_boarding: step.call.move is :board, deadline, reaches }
 }
 
 // The parties that are in a car with these events still to come.
@@ -60,6 +62,7 @@ fn run(tower: Tower, route: Route, events: [Event]) -> Outcome? {
       is_open = false
     }
 
+    if event.is_boarding and opens < event.reaches { opens = event.reaches }
     if event.deadline is some(deadline) and opens > deadline { return none }
     if not is_open { outcome.cost += tower.stop_penalty_ms }
 
@@ -93,14 +96,15 @@ fn passes_next(events: [Event], trip: Trip, dropoff: Size) -> Bool {
 }
 
 // Tries every allowed pair of places in every car, and returns the cheapest one's car and wait.
-fn plain_choice(bank: Bank, trip: Trip) -> (Int, Int) {
+fn plain_choice(bank: Bank, trip: Trip, walks: [Int]) -> (Int, Int) {
   var choices = List<(Int, Int, Int)>()
   for index, car in bank.cars {
     events = car.route.steps.map(step => event_of(bank.tower, step))
     before = run(bank.tower, car.route, events) else panic("the plan keeps the rules")
+    reaches = max(bank.clock, trip.time + walks[index])
     for pickup in 0..=events.size {
       // A party can't jump the line even if the car comes back for the one that it passed.
-      boarding = Event { trip, is_boarding: true }
+      boarding = Event { trip, is_boarding: true, reaches }
       if pickup < events.size and is_out_of_turn(boarding, events[pickup]) { continue }
       for dropoff in pickup..=events.size {
         if dropoff > pickup and passes_next(events, trip, dropoff) { continue }
@@ -121,13 +125,19 @@ fn plain_choice(bank: Bank, trip: Trip) -> (Int, Int) {
   (car, wait)
 }
 
+// Half of the crowds don't walk, so that their cars stay as crowded as they can be.
+fn walks_for(edit rng: random.Rng, tower: Tower, seed: u64) -> List<Int> {
+  if seed % 2 == 0 { List.filled(tower.cars, 0) } else { random_walks(edit rng, tower) }
+}
+
 test "the search finds what trying every allowed place does" (seed: u64) {
   var rng = random.new(seed)
   var bank = Bank(random_tower(edit rng))
   for trip in random_crowd(edit rng, bank.tower) {
     _ = bank.advance(trip.time)
-    expected = plain_choice(bank, trip)
-    chosen = bank.assign(trip) else panic("the cars have room")
+    walks = walks_for(edit rng, bank.tower, seed)
+    expected = plain_choice(bank, trip, walks)
+    chosen = bank.assign(trip, walks) else panic("the cars have room")
     expect (chosen.car, chosen.wait) == expected
   }
 }
@@ -169,7 +179,10 @@ test "what the cars go on to do is possible, and keeps every promise" (seed: u64
   var bank = Bank(random_tower(edit rng)), journals = List.filled(bank.cars.size, Journal {})
   for trip in random_crowd(edit rng, bank.tower) {
     advance_and_record(edit bank, edit journals, trip.time)
-    chosen = bank.assign(trip) else panic("the cars have room")
+    walks = walks_for(edit rng, bank.tower, seed)
+    chosen = bank.assign(trip, walks) else panic("the cars have room")
+    expect chosen.wait >= walks[chosen.car]
+
     arrival = bank.cars[chosen.car].route.steps[chosen.dropoff + 1].at
     journals[chosen.car].told.push((Event { trip, is_boarding: true }, trip.time + chosen.wait))
     journals[chosen.car].told.push((Event { trip, is_boarding: false }, arrival))

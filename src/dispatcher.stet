@@ -7,6 +7,7 @@ import ./step { Step }
 import ./tally { Tally }
 import ./tower { Tower }
 import ./trip { Flaw, Request, has_flaw, is_trip_for, makes_sense }
+import ./walking { Walking }
 
 // An answer is never forgotten, since a late copy of its request would then be a second party.
 const max_requests = 1_000_000
@@ -25,6 +26,7 @@ data Exchange { request: Request, answer: Answer }
 
 pub type Dispatcher {
   bank: Bank,
+  walking: Walking = Walking {},
   answered: Table<Text, Exchange> = Table(),
   done: Tally = Tally.new(),  // the steps that have left the cars' plans
   refused: Int = 0,
@@ -51,8 +53,8 @@ pub type Dispatcher {
 
 fn Dispatcher.visit_tables(edit self, edit visitor: Visitor) { @answered.visit(edit visitor) }
 
-pub fn new(tower: Tower) -> SharedState<Dispatcher> {
-  shared_state.new(Dispatcher { bank: Bank(tower) }, Dispatcher.visit_tables)
+pub fn new(tower: Tower, take walking: Walking) -> SharedState<Dispatcher> {
+  shared_state.new(Dispatcher { bank: Bank(tower), walking }, Dispatcher.visit_tables)
 }
 
 spec fn picks_up(step: Step, request: Request, wait: Int) -> Bool {
@@ -160,21 +162,22 @@ pub fn Dispatcher.answer(edit self, id: Str, request: Request) -> Answer {
   }
 
   if @answered.size() >= max_requests { return :full }
-  answer = decide(edit @bank, edit @done, request)
+  answer = decide(edit @bank, edit @done, @walking, request)
   if answer is not :assigned(_, _) { @refused += 1 }
   @answered.put(id, Exchange { request, answer })
   answer
 }
 
-fn decide(edit bank: Bank, edit done: Tally, request: Request) -> Answer {
+fn decide(edit bank: Bank, edit done: Tally, walking: Walking, request: Request) -> Answer {
   claim is_fair(old bank, bank, request, result) and carries_out(old bank, bank, request, result)
   claim head_count(bank, done)
     == head_count(old bank, old done) + if result is :assigned(_, _) { request.people } else { 0 }
 
   trip = request.to_trip(bank.tower) catch flaw { return :flawed(flaw) }
+  walks = walking.to_cars(bank.tower.cars)
   if bank.is_too_far_ahead(trip.time) { return :too_far_ahead }
   done.add(bank.advance(trip.time))
-  chosen = bank.assign(trip) else return :busy
+  chosen = bank.assign(trip, walks) else return :busy
   :assigned(chosen.car, chosen.wait)
 }
 

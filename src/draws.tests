@@ -2,6 +2,7 @@
 import random
 import ./tower { Tower }
 import ./trip { Request, Trip }
+import ./walking { Walking }
 
 fn pick(edit rng: random.Rng, choices: [Int]) -> Int { choices[rng.below(choices.size)] }
 
@@ -26,6 +27,25 @@ pub fn random_tower(edit rng: random.Rng) -> Tower {
     stay_when_idle: rng.below(2) == 0,
     longest_gap_ms: pick(edit rng, [40, 700_000, 86_400_000, 10.pow(15), 10.pow(15)]),
   }
+}
+
+// Most walks are about as long as a stop or a trip, and a few outlast the whole crowd.
+fn random_walk(edit rng: random.Rng) -> Int {
+  pick(edit rng, [0, 0, 1, 2, 3, 5, 8, 13, 21, 60, 86_400_000])
+}
+
+// A party's walk to each car. Some parties have none, and some are as far from every car.
+pub fn random_walks(edit rng: random.Rng, tower: Tower) -> List<Int> {
+  match rng.below(3) {
+    0 => List.filled(tower.cars, 0)
+    1 => List.filled(tower.cars, random_walk(edit rng))
+    else => List.filled_by(tower.cars, _ => random_walk(edit rng))
+  }
+}
+
+pub fn random_walking(edit rng: random.Rng) -> Walking {
+  if rng.below(4) == 0 { return Walking {} }
+  Walking { walk_ms: random_walk(edit rng) }
 }
 
 // Adds up a party's places a person at a time.

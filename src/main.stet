@@ -10,6 +10,7 @@ import tasks
 import ./dispatcher { Dispatcher, Shared }
 import ./protocol { Command }
 import ./tower { Tower }
+import ./walking { Walking }
 
 const max_datagram_size = 512
 
@@ -26,7 +27,7 @@ data Options {
 Options is cli.Cli { action as "COMMAND" }
 
 type Action =
-  | serve(Tower)  // answer requests, with these settings
+  | serve(Tower, Walking)  // answer requests, with these settings
 
 data Datagram { sender: net.Peer, bytes: List<u8> }
 
@@ -95,12 +96,12 @@ fn serve(socket: net.Socket) -> Bool {
 
 fn main() -> u8 {
   Options { listen: address, action } = cli.read<Options>("lobby") catch e { return cli.report(e) }
-  :serve(tower) = action
+  :serve(tower, walking) = action
   _serving = serving.begin()
   socket = net.listen_udp(address.host, address.port) catch e { return io.report(1, "lobby: {e}") }
   port = LocalPort.of_socket(socket) else panic("an open UDP socket has a port")
   Console.line("listening on {address.line_with_port(port)}")
-  with Shared = dispatcher.new(tower) {
+  with Shared = dispatcher.new(tower, walking) {
     was_told_to_stop = tasks.cancel_when(() => serve(socket), () => { _ = Signal.wait_for_term() })
     if was_told_to_stop { 0 } else { io.report(1, "lobby: the socket failed") }
   }

@@ -2,7 +2,7 @@
 import random
 import tasks
 import server/scenarios { checkpoint, send_sigterm, udp_connect_to, write_bytes }
-import ./draws { random_asks, random_tower }
+import ./draws { random_asks, random_tower, random_walking }
 import ./model { Model }
 import ./trip { Request }
 
@@ -207,7 +207,17 @@ test "the report counts each person once, whether their ride is planned or over"
   })
 }
 
-fn flags_for(tower: Tower) -> List<Text> {
+test "a walk decides the wait, unless it's over before the car comes" {
+  with_server(["--walk-ms", "8000"], () => {
+    expect ask("ride a 0 0 5 1") == "assigned a A 8000\n"
+    expect ask("ride b 100000 20 0 1") == "assigned b A 32000\n"
+    expect ask("report")
+      == "totals people=2 mean_wait=20000 longest_wait=32000 mean_journey=47250"
+        + " longest_delay=0 refused=0\n"
+  })
+}
+
+fn flags_for(tower: Tower, walking: Walking) -> List<Text> {
   flags = """
     --lowest-floor {tower.lowest_floor} --highest-floor {tower.highest_floor} --lobby {tower.lobby}
     --cars {tower.cars} --capacity {tower.capacity} --floor-ms {tower.floor_ms}
@@ -217,6 +227,7 @@ fn flags_for(tower: Tower) -> List<Text> {
     --stop-penalty-ms {tower.stop_penalty_ms} --wait-weight {tower.wait_weight}
     --longest-gap-ms {tower.longest_gap_ms} --wheelchair-places {tower.wheelchair_places}
     {if tower.stay_when_idle { "--stay-when-idle" } else { "" }}
+    --walk-ms {walking.walk_ms}
     """
   flags.words().map(word => copy word)
 }
@@ -224,9 +235,10 @@ fn flags_for(tower: Tower) -> List<Text> {
 test "with any settings, a random crowd gets the model's replies and report" (seed: u64) {
   var rng = random.new(seed)
   tower = random_tower(edit rng)
+  walking = random_walking(edit rng)
   asks = random_asks(edit rng, tower)
-  with_server(flags_for(tower), () => {
-    var model = Model(tower)
+  with_server(flags_for(tower, walking), () => {
+    var model = Model(tower, walking)
     for i, next in asks {
       Request { time, from, to, people, wheelchairs } = next.request
       line = "ride {next.id} {time} {from} {to} {people} {wheelchairs}"

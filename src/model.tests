@@ -5,14 +5,18 @@ import ./draws { Ask, room_for }
 import ./step { Move, Step }
 import ./tower { Tower }
 import ./trip { Request, Trip }
+import ./walking { Walking }
 
 pub type Model {
   pub readonly bank: Bank,
+  walking: Walking,
   first_replies: List<(Ask, Text)> = [],
   done: List<Step> = [],
 }
 
-pub fn Model.new(tower: Tower) -> Model { Model { bank: Bank(tower) } }
+pub fn Model.new(tower: Tower, take walking: Walking) -> Model {
+  Model { bank: Bank(tower), walking }
+}
 
 pub fn Model.ride(edit self, ask: Ask) -> Text {
   for (earlier, reply) in @first_replies {
@@ -40,8 +44,9 @@ fn Model.first_reply(edit self, ask: Ask) -> Text {
     @done.extend(plan[..plan.size - @bank.cars[i].route.steps.size])
   }
 
-  chosen =
-    @bank.assign(Trip { time, from, to, people, wheelchairs }) else return "refused {ask.id} busy\n"
+  trip = Trip { time, from, to, people, wheelchairs }
+  walks = List.filled(@bank.cars.size, Int(@walking.walk_ms))
+  chosen = @bank.assign(trip, walks) else return "refused {ask.id} busy\n"
   "assigned {ask.id} {"ABCDEFGHIJKLMNOPQRSTUVWXYZ".char_list()[chosen.car]} {chosen.wait}\n"
 }
 

@@ -41,14 +41,14 @@ fn Route.push(edit self, call: Call) -> Bool {
 }
 
 // Like `push`, for a party that's new, and so is promised whatever time it gets.
-fn Route.push_new(edit self, trip: Trip, move: Move) -> Bool {
+fn Route.push_new(edit self, trip: Trip, move: Move, reaches: Int = 0) -> Bool {
   floor = if move is :board { trip.from } else { trip.to }
-  @push(Call { trip, move, promised: @end().ready_at(@tower, floor) })
+  @push(Call { trip, move, promised: max(@end().ready_at(@tower, floor), reaches), reaches })
 }
 
 // Returns this route with the trip's party getting on before the step at `pickup`, and off before
-// the one at `dropoff`. Returns none if that would break a rule.
-pub fn Route.with_trip(self, trip: Trip, pickup: Size, dropoff: Size) -> Route? {
+// the one at `dropoff`. It gets to the car at `reaches`. Returns none if that would break a rule.
+pub fn Route.with_trip(self, trip: Trip, pickup: Size, dropoff: Size, reaches: Int = 0) -> Route? {
   require pickup <= dropoff <= @steps.size
   claim if result is some(route) {
     adds_trip(@steps, route.steps, trip, pickup, dropoff)
@@ -65,7 +65,7 @@ pub fn Route.with_trip(self, trip: Trip, pickup: Size, dropoff: Size) -> Route? 
 
   // Most tries fail early, so the steps before the pickup are only copied at the end.
   var rest = Route { tower: @tower, start: @before(pickup) }
-  if not rest.push_new(trip, :board) { return none }
+  if not rest.push_new(trip, :board, reaches) { return none }
   for i in pickup..dropoff {
     invariant rest.steps.size == i - pickup + 1
       and rest.end().load == @before(i).load + places_of(@tower, trip)
@@ -103,9 +103,12 @@ pub fn Route.advance(edit self, now: Int) -> List<Step> {
   claim @start.opens >= now and @start.leaves >= now
 
   count = @steps.find_where(step => step.at - @tower.door_open_ms >= now) else @steps.size
-  position = @before(count)
+  var position = @before(count)
   idle_floor = if @tower.stay_when_idle { position.floor } else { @tower.lobby }
   goal = @steps.get(count)?.after.floor else idle_floor
+  is_awaiting_party = count < @steps.size and goal == position.floor
+  if is_awaiting_party and position.is_open { position = position.held_until(@tower, now) }
+
   begun = copy @steps[..count]
   @steps.remove_range(0, count)
   @start = position.moved_on(@tower, goal, now)

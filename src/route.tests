@@ -103,3 +103,43 @@ test "an idle car returns to the lobby, unless it's set to stay" {
   expect pickup_time(route_to_ten(Tower { ..small, stay_when_idle: true }), 0, now: 60_000)
     == 70_200
 }
+
+// The party for floor 10 gets on at 200, and then the car waits for one that reaches it at 4000.
+fn route_held_open() -> Route {
+  route_to_ten().with_trip(party(0, 10), 1, 2, reaches: 4000) else panic("it's in the allowance")
+}
+
+// An empty car waits at `floor` for a party that reaches it at 9000.
+fn route_waiting_at(floor: Int) -> Route {
+  Route(small).with_trip(party(floor, 10), 0, 0, reaches: 9000) else panic("it's empty")
+}
+
+test "waiting for a party delays the others, and counts against their allowance" {
+  expect route_held_open().times() == [200, 4000, 15_010, 15_020]
+  expect route_to_ten().with_trip(party(0, 10), 1, 2, reaches: 5200) is not none
+  expect route_to_ten().with_trip(party(0, 10), 1, 2, reaches: 5201) is none
+}
+
+test "open doors stay open for a party that's walking" {
+  expect pickup_time(route_held_open(), 0, now: 711) == 711
+  expect pickup_time(route_held_open(), 0, now: 3800) == 3800
+}
+
+test "a held car that's sent elsewhere closes its doors after their hold, and not in the past" {
+  expect pickup_time(route_held_open(), 1, now: 300) == 710 + 300 + 1000 + 200
+  expect pickup_time(route_held_open(), 1, now: 3000) == 3000 + 300 + 1000 + 200
+}
+
+test "a car that's early waits at the party's floor, with its doors closed" {
+  floor = each(0, 3)
+  expect route_waiting_at(floor).times()[0] == 9000
+  expect pickup_time(route_waiting_at(floor), floor, now: 5000) == 5200
+  expect pickup_time(route_waiting_at(floor), floor + 1, now: 5000) == 6200
+}
+
+test "doors that are closing aren't held for a party that's walking" {
+  var route = route_to_ten()
+  _ = route.advance(711)
+  route = route.with_trip(party(0, 10), 0, 1, reaches: 4000) else panic("it's in the allowance")
+  expect pickup_time(route, 0, now: 2000) == 2200
+}

@@ -7,7 +7,8 @@ import ./trip { Trip }
 pub type Move = board | alight
 
 // What a car owes a party. `promised` is the time that was first planned, and never changes.
-pub data Call { trip: Trip, move: Move, promised: Int }
+// `reaches` is when the party has walked to the car, or 0 if it's getting off.
+pub data Call { trip: Trip, move: Move, promised: Int, reaches: Int = 0 }
 
 // Where a car is, and when it's free.
 pub data Position {
@@ -41,7 +42,7 @@ fn Position.would_turn_riders(self, call: Call) -> Bool {
 // Returns the step that serves `call` next, or none if that would break a rule.
 pub fn Position.serve(self, tower: Tower, call: Call) -> Step? {
   trip = call.trip
-  at = @ready_at(tower, call.floor())
+  at = max(@ready_at(tower, call.floor()), call.reaches)
   places = trip.places(tower)
   load = if call.move is :board { @load + places } else { @load - places }
   if load > tower.capacity { return none }
@@ -60,6 +61,11 @@ pub fn Position.serve(self, tower: Tower, call: Call) -> Step? {
   }
 
   Step { call, at, after }
+}
+
+// Returns the position of a car whose open doors are kept from closing until `now`.
+pub fn Position.held_until(self, tower: Tower, now: Int) -> Position {
+  Position { ..self, leaves: max(@leaves, now + tower.door_close_ms) }
 }
 
 // Returns the position at `now` of a car that's making for `goal` with no step on the way. One
