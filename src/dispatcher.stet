@@ -174,7 +174,7 @@ fn decide(edit bank: Bank, edit done: Tally, walking: Walking, request: Request)
     == head_count(old bank, old done) + if result is :assigned(_, _) { request.people } else { 0 }
 
   trip = request.to_trip(bank.tower) catch flaw { return :flawed(flaw) }
-  walks = walking.to_cars(bank.tower.cars)
+  walks = walking.to_cars(request, bank.tower.cars)
   if bank.is_too_far_ahead(trip.time) { return :too_far_ahead }
   done.add(bank.advance(trip.time))
   chosen = bank.assign(trip, walks) else return :busy

@@ -45,7 +45,10 @@ pub fn random_walks(edit rng: random.Rng, tower: Tower) -> List<Int> {
 
 pub fn random_walking(edit rng: random.Rng) -> Walking {
   if rng.below(4) == 0 { return Walking {} }
-  Walking { walk_ms: random_walk(edit rng) }
+  Walking {
+    walk_ms: random_walk(edit rng),
+    wheelchair_walk_percent: pick(edit rng, [100, 101, 150, 200, 1000]),
+  }
 }
 
 // Adds up a party's places a person at a time.

@@ -227,7 +227,7 @@ fn flags_for(tower: Tower, walking: Walking) -> List<Text> {
     --stop-penalty-ms {tower.stop_penalty_ms} --wait-weight {tower.wait_weight}
     --longest-gap-ms {tower.longest_gap_ms} --wheelchair-places {tower.wheelchair_places}
     {if tower.stay_when_idle { "--stay-when-idle" } else { "" }}
-    --walk-ms {walking.walk_ms}
+    --walk-ms {walking.walk_ms} --wheelchair-walk-percent {walking.wheelchair_walk_percent}
     """
   flags.words().map(word => copy word)
 }

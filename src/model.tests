@@ -45,9 +45,18 @@ fn Model.first_reply(edit self, ask: Ask) -> Text {
   }
 
   trip = Trip { time, from, to, people, wheelchairs }
-  walks = List.filled(@bank.cars.size, Int(@walking.walk_ms))
+  walks = List.filled(@bank.cars.size, walk(@walking, ask.request))
   chosen = @bank.assign(trip, walks) else return "refused {ask.id} busy\n"
   "assigned {ask.id} {"ABCDEFGHIJKLMNOPQRSTUVWXYZ".char_list()[chosen.car]} {chosen.wait}\n"
+}
+
+fn walk(walking: Walking, request: Request) -> Int {
+  usual: Int = walking.walk_ms
+  if request.wheelchairs == 0 {
+    usual
+  } else {
+    (usual * walking.wheelchair_walk_percent + 99) / 100
+  }
 }
 
 fn mistake(tower: Tower, request: Request) -> Text? {

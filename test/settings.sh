@@ -15,3 +15,5 @@ expect_rejected --longest-gap-ms 0
 expect_rejected --longest-gap-ms 1000000000000001
 expect_rejected --walk-ms -1
 expect_rejected --walk-ms 86400001
+expect_rejected --wheelchair-walk-percent 99
+expect_rejected --wheelchair-walk-percent 1001
