@@ -7,7 +7,7 @@ import ./step { Step }
 import ./tally { Tally }
 import ./tower { Tower }
 import ./trip { Flaw, Request, has_flaw, is_trip_for, makes_sense }
-import ./walking { Walking }
+import ./walking { Walking, knows_keypad }
 
 // An answer is never forgotten, since a late copy of its request would then be a second party.
 const max_requests = 1_000_000
@@ -17,6 +17,7 @@ pub shared port Shared = SharedState<Dispatcher>
 pub type Answer =
   | assigned(car: Size, wait: Int)
   | flawed(Flaw)
+  | no_such_keypad
   | too_far_ahead
   | busy
   | id_reused
@@ -78,7 +79,7 @@ spec fn gains_party(was: Car, now: Car, clock: Int, request: Request, wait: Int)
 // All that a new request may do to the cars. One that makes sense and isn't too far ahead moves the
 // clock on to its time, and adds its party to the car that the answer names, if there is one.
 spec fn carries_out(was: Bank, now: Bank, request: Request, answer: Answer) -> Bool {
-  if answer is :flawed(_) | :too_far_ahead | :id_reused | :full { return now == was }
+  if answer is not (:assigned(_, _) | :busy) { return now == was }
   now.tower == was.tower
     and now.clock == max(was.clock, request.time)
     and now.has_started == (was.has_started or answer is :assigned(_, _))
@@ -94,12 +95,14 @@ spec fn carries_out(was: Bank, now: Bank, request: Request, answer: Answer) -> B
 
 // The answer is the one that the request deserves. It finds the bank as `was`, and leaves it as
 // `now`.
-spec fn is_fair(was: Bank, now: Bank, request: Request, answer: Answer) -> Bool {
-  is_sensible = makes_sense(request, was.tower)
+spec fn is_fair(walking: Walking, was: Bank, now: Bank, request: Request, answer: Answer) -> Bool {
+  is_flawless = makes_sense(request, was.tower)
+  is_sensible = is_flawless and knows_keypad(walking, request)
   is_within_gap = not was.has_started or request.time <= was.clock + was.tower.longest_gap_ms
   match answer {
     :assigned(_, _) => is_sensible and is_within_gap
     :flawed(flaw) => has_flaw(request, was.tower, flaw)
+    :no_such_keypad => is_flawless and not knows_keypad(walking, request)
     :too_far_ahead => is_sensible and not is_within_gap
     :busy => is_sensible and is_within_gap and every car in now.cars { car.is_full() }
     :id_reused | :full => false
@@ -137,7 +140,7 @@ pub fn Dispatcher.answer(edit self, id: Str, request: Request) -> Answer {
   // A new request is only refused for a reason that's true, so any other gets a car.
   claim if not (old @answered).has(id) {
     if (old @answered).size() < 1_000_000 {
-      is_fair(old @bank, @bank, request, result)
+      is_fair(@walking, old @bank, @bank, request, result)
     } else {
       result is :full
     }
@@ -152,7 +155,8 @@ pub fn Dispatcher.answer(edit self, id: Str, request: Request) -> Answer {
     more_refused = @refused - old @refused
     match result {
       :assigned(_, _) => more_people == request.people and more_refused == 0
-      :flawed(_) | :too_far_ahead | :busy => more_people == 0 and more_refused == 1
+      :flawed(_) | :no_such_keypad | :too_far_ahead | :busy =>
+        more_people == 0 and more_refused == 1
       :id_reused | :full => more_people == 0 and more_refused == 0
     }
   }
@@ -169,12 +173,13 @@ pub fn Dispatcher.answer(edit self, id: Str, request: Request) -> Answer {
 }
 
 fn decide(edit bank: Bank, edit done: Tally, walking: Walking, request: Request) -> Answer {
-  claim is_fair(old bank, bank, request, result) and carries_out(old bank, bank, request, result)
+  claim is_fair(walking, old bank, bank, request, result)
+  claim carries_out(old bank, bank, request, result)
   claim head_count(bank, done)
     == head_count(old bank, old done) + if result is :assigned(_, _) { request.people } else { 0 }
 
   trip = request.to_trip(bank.tower) catch flaw { return :flawed(flaw) }
-  walks = walking.to_cars(request, bank.tower.cars)
+  walks = walking.to_cars(request, bank.tower.cars) else return :no_such_keypad
   if bank.is_too_far_ahead(trip.time) { return :too_far_ahead }
   done.add(bank.advance(trip.time))
   chosen = bank.assign(trip, walks) else return :busy

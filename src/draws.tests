@@ -1,6 +1,6 @@
 // Random towers and crowds, for the tests of the bank, the dispatcher and the server.
 import random
-import ./tower { Tower }
+import ./tower { Span, Tower }
 import ./trip { Request, Trip }
 import ./walking { Walking }
 
@@ -30,7 +30,7 @@ pub fn random_tower(edit rng: random.Rng) -> Tower {
 }
 
 // Most walks are about as long as a stop or a trip, and a few outlast the whole crowd.
-fn random_walk(edit rng: random.Rng) -> Int {
+fn random_walk(edit rng: random.Rng) -> Span {
   pick(edit rng, [0, 0, 1, 2, 3, 5, 8, 13, 21, 60, 86_400_000])
 }
 
@@ -38,14 +38,23 @@ fn random_walk(edit rng: random.Rng) -> Int {
 pub fn random_walks(edit rng: random.Rng, tower: Tower) -> List<Int> {
   match rng.below(3) {
     0 => List.filled(tower.cars, 0)
-    1 => List.filled(tower.cars, random_walk(edit rng))
-    else => List.filled_by(tower.cars, _ => random_walk(edit rng))
+    1 => List.filled(tower.cars, Int(random_walk(edit rng)))
+    else => List.filled_by(tower.cars, _ => Int(random_walk(edit rng)))
   }
 }
 
-pub fn random_walking(edit rng: random.Rng) -> Walking {
+const keypad_names: List<Text> = ["east", "East", "east-2", "-1"]
+
+// It leaves out at least one of the names.
+pub fn random_walking(edit rng: random.Rng, tower: Tower) -> Walking {
   if rng.below(4) == 0 { return Walking {} }
+  var keypads = Map<Text, List<Span>>()
+  for name in keypad_names[rng.below(keypad_names.size) + 1..] {
+    keypads[name] = random_walks(edit rng, tower).map(walk => Span(walk))
+  }
+
   Walking {
+    keypads,
     walk_ms: random_walk(edit rng),
     wheelchair_walk_percent: pick(edit rng, [100, 101, 150, 200, 1000]),
   }
@@ -84,27 +93,35 @@ pub fn request_for(trip: Trip) -> Request {
   Request { time, from, to, people, wheelchairs }
 }
 
-// Moves one of the numbers, often to where it makes no sense.
+pub fn line_for(ask: Ask) -> Text {
+  Request { time, from, to, people, wheelchairs, keypad } = ask.request
+  line = "ride {ask.id} {time} {from} {to} {people} {wheelchairs}"
+  if keypad is some(name) { "{line} @{name}" } else { line }
+}
+
+// Changes the keypad or moves one of the numbers, often to where it makes no sense.
 fn altered(edit rng: random.Rng, tower: Tower, request: Request) -> Request {
   change = pick(edit rng, [-8, -1, 1, 8])
-  match rng.below(7) {
+  match rng.below(9) {
     0 => Request { ..request, time: request.time + change }
     1 => Request { ..request, time: pick(edit rng, [-1, 1_000_000_000_000_001]) }
     2 => Request { ..request, from: request.from + change }
     3 => Request { ..request, to: request.to + change }
     4 => Request { ..request, people: request.people + change }
     5 => Request { ..request, time: request.time + tower.longest_gap_ms + rng.below(2) }
+    6 | 7 => Request { ..request, keypad: keypad_names.get(rng.below(keypad_names.size + 1)) }
     else => Request { ..request, wheelchairs: request.wheelchairs + change }
   }
 }
 
 // A crowd as the keypads send it, with retransmissions, reused ids and mistakes among it.
-pub fn random_asks(edit rng: random.Rng, tower: Tower) -> List<Ask> {
+pub fn random_asks(edit rng: random.Rng, tower: Tower, walking: Walking) -> List<Ask> {
   var asks = List<Ask>()
   for i, trip in random_crowd(edit rng, tower) {
     // The longest ids, which may differ in just their last letter or its case.
     id = "{i / 4}{["a", "A", "b", "B"][i % 4]}".pad_start(64, '-')
-    asks.push(Ask { id, request: request_for(trip) })
+    keypad = walking.keypads.keys().get(rng.below(walking.keypads.size + 1))
+    asks.push(Ask { id, request: Request { ..request_for(trip), keypad } })
     earlier = copy asks[rng.below(asks.size)]
     match rng.below(6) {
       0 => asks.push(earlier)

@@ -10,7 +10,7 @@ import tasks
 import ./dispatcher { Dispatcher, Shared }
 import ./protocol { Command }
 import ./tower { Tower }
-import ./walking { Walking }
+import ./walking { WalkFlags }
 
 const max_datagram_size = 512
 
@@ -27,7 +27,7 @@ data Options {
 Options is cli.Cli { action as "COMMAND" }
 
 type Action =
-  | serve(Tower, Walking)  // answer requests, with these settings
+  | serve(Tower, WalkFlags)  // answer requests, with these settings
 
 data Datagram { sender: net.Peer, bytes: List<u8> }
 
@@ -96,7 +96,11 @@ fn serve(socket: net.Socket) -> Bool {
 
 fn main() -> u8 {
   Options { listen: address, action } = cli.read<Options>("lobby") catch e { return cli.report(e) }
-  :serve(tower, walking) = action
+  :serve(tower, walk_flags) = action
+  walking = walk_flags.to_walking(tower.cars) catch e {
+    return cli.report(cli.invalid("lobby", e.message))
+  }
+
   _serving = serving.begin()
   socket = net.listen_udp(address.host, address.port) catch e { return io.report(1, "lobby: {e}") }
   port = LocalPort.of_socket(socket) else panic("an open UDP socket has a port")

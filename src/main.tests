@@ -2,9 +2,10 @@
 import random
 import tasks
 import server/scenarios { checkpoint, send_sigterm, udp_connect_to, write_bytes }
-import ./draws { random_asks, random_tower, random_walking }
+import ./draws { line_for, random_asks, random_tower, random_walking }
 import ./model { Model }
-import ./trip { Request }
+import ./tower { Span }
+import ./walking { Walking }
 
 with scenarios
 
@@ -217,6 +218,74 @@ test "a walk decides the wait, unless it's over before the car comes" {
   })
 }
 
+test "the nearer car wins, and the keypad is part of the request" {
+  east = "east=4000,4000,4000,9000,9000,9000"
+  west = "west=9000,9000,9000,4000,4000,4000"
+  with_server(["--keypad", east, "--keypad", west], () => {
+    expect ask("ride a 0 0 5 1 @west") == "assigned a D 4000\n"
+    expect ask("ride b 0 0 12 1 @east") == "assigned b A 4000\n"
+    expect ask("ride a 0 0 5 1 @west") == "assigned a D 4000\n"
+    expect ask("ride a 0 0 5 1 @east") == "refused a id_reused\n"
+    expect ask("ride a 0 0 5 1") == "refused a id_reused\n"
+    expect ask("ride c 0 0 5 1 @north") == "refused c no_such_keypad\n"
+    expect ask("ride d 0 5 5 1 @north") == "refused d same_floor\n"
+    expect ask("ride e 900000000 0 5 1 @north") == "refused e no_such_keypad\n"
+    expect ask("ride f 0 0 5 @east 1") == "refused f malformed\n"
+    expect ask("ride f 0 0 5 1 @") == "refused f malformed\n"
+    expect ask("report")
+      == "totals people=2 mean_wait=4000 longest_wait=4000 mean_journey=25250"
+        + " longest_delay=0 refused=3\n"
+  })
+}
+
+test "a keypad that wasn't set is named after a party's size, uses its id and moves no clock" {
+  with_server(["--keypad", "east=4000"], () => {
+    expect ask("ride a 0 0 5 17 @north") == "refused a party_too_large\n"
+    expect ask("ride b 50000 0 5 1 @East") == "refused b no_such_keypad\n"
+    expect ask("ride b 50000 0 5 1 @East") == "refused b no_such_keypad\n"
+    expect ask("ride b 50000 0 5 1 @north") == "refused b id_reused\n"
+    expect ask("ride c 0 0 5 1 @east") == "assigned c A 4000\n"
+  })
+}
+
+test "a keypad's name may start with a dash, and may be used from any floor" {
+  with_server(["--keypad", "-1=9000", "--keypad", "--cars=7000"], () => {
+    expect ask("ride a 0 0 5 1 @--cars") == "assigned a A 7000\n"
+    expect ask("ride b 0 3 0 1 @-1") == "assigned b B 9000\n"
+  })
+}
+
+test "a wheelchair's walk is rounded up" {
+  with_server(["--keypad", "hall=3333", "--wheelchair-walk-percent", "150"], () => {
+    expect ask("ride a 0 0 5 2 1 @hall") == "assigned a A 5000\n"
+    expect ask("ride b 100000 0 5 2 0 @hall") == "assigned b A 3333\n"
+  })
+}
+
+test "a car is held for exactly the allowance" {
+  with_server(["--cars", "1", "--allowance-ms", "10000", "--keypad", "far=12000"], () => {
+    expect ask("ride a 0 0 5 1") == "assigned a A 2000\n"
+    expect ask("ride b 0 0 5 1 @far") == "assigned b A 12000\n"
+    expect ask("report")
+      == "totals people=2 mean_wait=7000 longest_wait=12000 mean_journey=28500"
+        + " longest_delay=10000 refused=0\n"
+  })
+}
+
+test "a party that would hold a car for longer than the allowance gets a later trip" {
+  with_server(["--cars", "1", "--allowance-ms", "10000", "--keypad", "far=12001"], () => {
+    expect ask("ride a 0 0 5 1") == "assigned a A 2000\n"
+    expect ask("ride b 0 0 5 1 @far") == "assigned b A 34000\n"
+    expect ask("report").contains(" longest_delay=0 ")
+  })
+}
+
+// It's one word, because a scene would take `East=5` by itself for an environment variable.
+fn keypad_flag(name: Str, walks: [Span]) -> Text {
+  count = if walks.all(walk => walk == walks[0]) { 1 } else { walks.size }
+  "--keypad={name}={walks[..count].map(walk => "{walk}").join(",")}"
+}
+
 fn flags_for(tower: Tower, walking: Walking) -> List<Text> {
   flags = """
     --lowest-floor {tower.lowest_floor} --highest-floor {tower.highest_floor} --lobby {tower.lobby}
@@ -228,6 +297,7 @@ fn flags_for(tower: Tower, walking: Walking) -> List<Text> {
     --longest-gap-ms {tower.longest_gap_ms} --wheelchair-places {tower.wheelchair_places}
     {if tower.stay_when_idle { "--stay-when-idle" } else { "" }}
     --walk-ms {walking.walk_ms} --wheelchair-walk-percent {walking.wheelchair_walk_percent}
+    {walking.keypads.map((name, walks) => keypad_flag(name, walks)).join(" ")}
     """
   flags.words().map(word => copy word)
 }
@@ -235,14 +305,12 @@ fn flags_for(tower: Tower, walking: Walking) -> List<Text> {
 test "with any settings, a random crowd gets the model's replies and report" (seed: u64) {
   var rng = random.new(seed)
   tower = random_tower(edit rng)
-  walking = random_walking(edit rng)
-  asks = random_asks(edit rng, tower)
+  walking = random_walking(edit rng, tower)
+  asks = random_asks(edit rng, tower, walking)
   with_server(flags_for(tower, walking), () => {
     var model = Model(tower, walking)
     for i, next in asks {
-      Request { time, from, to, people, wheelchairs } = next.request
-      line = "ride {next.id} {time} {from} {to} {people} {wheelchairs}"
-      expect ask(line, keypad: "keypad-{i % 3}") == model.ride(next)
+      expect ask(line_for(next), keypad: "keypad-{i % 3}") == model.ride(next)
     }
 
     expect ask("report") == model.report()

@@ -32,7 +32,11 @@ pub fn Model.ride(edit self, ask: Ask) -> Text {
 fn Model.first_reply(edit self, ask: Ask) -> Text {
   if mistake(@bank.tower, ask.request) is some(reason) { return "refused {ask.id} {reason}\n" }
 
-  Request { time, from, to, people, wheelchairs } = ask.request
+  Request { time, from, to, people, wheelchairs, keypad } = ask.request
+  if keypad is some(name) and not @walking.keypads.has(name) {
+    return "refused {ask.id} no_such_keypad\n"
+  }
+
   has_clock = @first_replies.any(((_, reply)) => reply.starts_with("assigned"))
   if has_clock and time > @bank.clock + @bank.tower.longest_gap_ms {
     return "refused {ask.id} too_far_ahead\n"
@@ -45,22 +49,23 @@ fn Model.first_reply(edit self, ask: Ask) -> Text {
   }
 
   trip = Trip { time, from, to, people, wheelchairs }
-  walks = List.filled(@bank.cars.size, walk(@walking, ask.request))
+  walks = List.filled_by(@bank.cars.size, car => walk(@walking, ask.request, car))
   chosen = @bank.assign(trip, walks) else return "refused {ask.id} busy\n"
   "assigned {ask.id} {"ABCDEFGHIJKLMNOPQRSTUVWXYZ".char_list()[chosen.car]} {chosen.wait}\n"
 }
 
-fn walk(walking: Walking, request: Request) -> Int {
-  usual: Int = walking.walk_ms
-  if request.wheelchairs == 0 {
-    usual
-  } else {
-    (usual * walking.wheelchair_walk_percent + 99) / 100
+fn walk(walking: Walking, request: Request, car: Int) -> Int {
+  var usual: Int = walking.walk_ms
+  for name, walks in walking.keypads {
+    if request.keypad == name { usual = walks[car] }
   }
+
+  if request.wheelchairs == 0 { return usual }
+  (usual * walking.wheelchair_walk_percent + 99) / 100
 }
 
 fn mistake(tower: Tower, request: Request) -> Text? {
-  Request { time, from, to, people, wheelchairs } = request
+  Request { time, from, to, people, wheelchairs, .. } = request
   if time < 0 or time > 10.pow(15) { return "bad_time" }
   if [from, to].any(floor => floor < tower.lowest_floor or floor > tower.highest_floor) {
     return "no_such_floor"

@@ -1,11 +1,7 @@
 // The text of the datagrams. README.md describes it.
 import ./dispatcher { Answer, Report }
+import ./id { is_id }
 import ./trip { Request }
-
-const max_id_size = 64
-
-const id_bytes =
-  ascii_set_where(c => c is 'a'..='z' | 'A'..='Z' | '0'..='9' | '-' | '_' | '.' | ':')
 
 // Stands in a reply for an id that couldn't be read.
 const unknown_id = "?"
@@ -26,11 +22,13 @@ pub fn parse(datagram: [u8]) -> Command? {
   }
 }
 
-fn is_id(word: Str) -> Bool {
-  word.size <= max_id_size and word.bytes.all(byte => id_bytes.has(byte))
+fn parse_request(words: [Text]) -> Request? {
+  name = (try words.last()).strip_prefix("@") else return parse_numbers(words)
+  if not is_id(name) { return none }
+  Request { ..try parse_numbers(words[..words.size - 1]), keypad: name }
 }
 
-fn parse_request(words: [Text]) -> Request? {
+fn parse_numbers(words: [Text]) -> Request? {
   var numbers = List<Int>()
   for word in words { numbers.push(try word.to_int()) }
 
@@ -45,6 +43,7 @@ pub fn answer_text(id: Str, answer: Answer) -> Text {
   match answer {
     :assigned(car, wait) => "assigned {id} {Char(u8('A' + car))} {wait}\n"
     :flawed(flaw) => refusal_text(id, flaw.name)
+    :no_such_keypad => refusal_text(id, "no_such_keypad")
     :too_far_ahead => refusal_text(id, "too_far_ahead")
     :busy => refusal_text(id, "busy")
     :id_reused => refusal_text(id, "id_reused")

@@ -16,8 +16,18 @@ test "an id that isn't allowed isn't sent back" {
 }
 
 test "any request reads back" (request: Request) {
-  Request { time, from, to, people, wheelchairs } = request
-  expect parse("ride a {time} {from} {to} {people} {wheelchairs}") == :ride("a", request)
+  Request { time, from, to, people, wheelchairs, .. } = request
+  line = "ride a {time} {from} {to} {people} {wheelchairs}"
+  expect parse(line) == :ride("a", Request { ..request, keypad: none })
+
+  name = each("East", "7", "-_.:", "x".repeat(64))
+  expect parse("{line} @{name}") == :ride("a", Request { ..request, keypad: name })
+}
+
+test "a keypad has to come last, with a name like an id" {
+  ending = each("@", "@ east", "@@east", "@a/b", "@é", "@{"x".repeat(65)}", "@east 0", "@a @b")
+  expect parse("ride a 0 0 5 1 {ending}") == :malformed("a")
+  expect parse("ride a {each("@east", "0 0 5 @east", "0 0 5 1@east")}") == :malformed("a")
 }
 
 test "any bytes after the command get a reply" (bytes: List<u8>) {

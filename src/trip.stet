@@ -5,7 +5,14 @@ import ./tower { Floor, People, Tower }
 pub type Time = Int where 0 <= it <= 1_000_000_000_000_000
 
 // A request as it was sent. `wheelchairs` is how many of the people use one.
-pub data Request { time: Int, from: Int, to: Int, people: Int, wheelchairs: Int = 0 }
+pub data Request {
+  time: Int,
+  from: Int,
+  to: Int,
+  people: Int,
+  wheelchairs: Int = 0,
+  keypad: Text? = none,
+}
 
 // A request that makes sense.
 pub data Trip { time: Time, from: Floor, to: Floor, people: People, wheelchairs: Int = 0 }
