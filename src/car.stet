@@ -2,7 +2,7 @@
 import ./riders { drops_everyone_off, places_taken_by }
 import ./route { Route }
 import ./rules { adds_trip, places_taken, position_before }
-import ./step { Call, Step }
+import ./step { Step }
 import ./tower { Tower }
 import ./trip { Trip, places_of }
 
@@ -89,7 +89,7 @@ pub fn Car.best_offer(self, trip: Trip, reaches: Int = 0) -> Offer? {
   for pickup in 0..steps.size + 1 {
     invariant if best is some(offer) { is_offer_of(offer, self, trip) }
 
-    if pickup < steps.size and has_turn_before(steps[pickup].call, trip) { continue }
+    if would_jump_line(steps[pickup..], trip, reaches) { continue }
 
     // The car serves every step on the way or, if it has nobody else in it, may go straight to the
     // destination. Trying the places in between as well would make the search cubic.
@@ -108,9 +108,17 @@ pub fn Car.best_offer(self, trip: Trip, reaches: Int = 0) -> Offer? {
   best
 }
 
-// At a stop, a new party gets on after those who get off, and those who are waiting to go its way.
-fn has_turn_before(call: Call, trip: Trip) -> Bool {
-  call.floor() == trip.from and (call.move is :alight or call.trip.is_up() == trip.is_up())
+// At a stop, a new party gets on after those who get off, and those going its way who reach the car
+// no later than it does. They needn't be in the order that they reach it, so it looks at them all.
+fn would_jump_line(later: [Step], trip: Trip, reaches: Int) -> Bool {
+  for step in later {
+    call = step.call
+    if call.floor() != trip.from { return false }
+    if call.move is :alight { return true }
+    if call.trip.is_up() == trip.is_up() and call.reaches <= reaches { return true }
+  }
+
+  false
 }
 
 // Returns the index of the first step from `pickup` on that isn't on the party's way, so that it

@@ -1,4 +1,5 @@
 import ./helpers { party, small }
+import ./tower { People }
 
 fn car_with(trips: [Trip], tower: Tower = small) -> Car {
   var car = Car(tower)
@@ -52,4 +53,32 @@ test "an offer costs the party's time, its stops and the delay to others" {
   expect car_with([party(0, 9)]).best_offer(party(0, 5))?.cost == 6220 + 1020 + 10_000
   expect Car(Tower { ..small, wait_weight: 3 }).best_offer(party(2, 3))?.cost
     == 3 * 2200 + 2010 + 2 * 10_000
+}
+
+// Each party goes from the lobby to floor 9, and is given as its size and when it reaches the car.
+fn car_with_walkers(parties: [(People, Int)], tower: Tower) -> Car {
+  var car = Car(tower)
+  for (people, reaches) in parties {
+    car = (car.best_offer(party(0, 9, people), reaches) else panic("the car has room")).car
+  }
+
+  car
+}
+
+const roomy = Tower { ..small, capacity: 16 }
+
+test "a party only goes ahead if it reaches the car strictly first, and still gets off in turn" {
+  expect car_with_walkers([(1, 3000), (2, 2999)], roomy).plan() == "0+2 0+1 9-1 9-2"
+  expect car_with_walkers([(1, 3000), (2, 3000)], roomy).plan() == "0+1 0+2 9-1 9-2"
+}
+
+test "a party doesn't pass one who's there before it, to get ahead of one who isn't" {
+  car = car_with_walkers([(1, 3000)], roomy)
+  route = car.route.with_trip(party(0, 9, people: 2), 1, 2, reaches: 1000) else panic("it fits")
+  expect not would_jump_line(route.steps, party(0, 9), reaches: 999)
+  expect would_jump_line(route.steps, party(0, 9), reaches: 1000)
+}
+
+test "a car makes another trip while a party has a long walk" {
+  expect car_with_walkers([(1, 60_000), (2, 0)], roomy).plan() == "0+2 9-2 0+1 9-1"
 }

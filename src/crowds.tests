@@ -79,10 +79,12 @@ fn run(tower: Tower, route: Route, events: [Event]) -> Outcome? {
   outcome
 }
 
-// At one floor, people get off before others get on, and otherwise in the order that they asked.
+// At one floor, people get off before others get on, and otherwise in the order that they asked,
+// unless the new party reaches the car first.
 fn is_out_of_turn(first: Event, second: Event) -> Bool {
   if first.floor() != second.floor() { return false }
   if first.is_boarding != second.is_boarding { return first.is_boarding }
+  if first.is_boarding and first.reaches < second.reaches { return false }
   first.deadline is none and (not first.is_boarding or heading(first.trip) == heading(second.trip))
 }
 
@@ -105,7 +107,9 @@ fn plain_choice(bank: Bank, trip: Trip, walks: [Int]) -> (Int, Int) {
     for pickup in 0..=events.size {
       // A party can't jump the line even if the car comes back for the one that it passed.
       boarding = Event { trip, is_boarding: true, reaches }
-      if pickup < events.size and is_out_of_turn(boarding, events[pickup]) { continue }
+      later = events[pickup..]
+      passed = later[..later.find_where(event => event.floor() != trip.from) else later.size]
+      if passed.any(event => is_out_of_turn(boarding, event)) { continue }
       for dropoff in pickup..=events.size {
         if dropoff > pickup and passes_next(events, trip, dropoff) { continue }
         var tried = copy events

@@ -280,6 +280,55 @@ test "a party that would hold a car for longer than the allowance gets a later t
   })
 }
 
+test "the nearer party gets on first, and a tie goes to the one that asked first" {
+  with_server(["--cars", "1", "--keypad", "far=10000", "--keypad", "near=3000"], () => {
+    expect ask("ride a 0 0 5 1 @far") == "assigned a A 10000\n"
+    expect ask("ride b 0 0 5 1 @near") == "assigned b A 3000\n"
+    expect ask("ride c 0 0 5 1 @far") == "assigned c A 11000\n"
+    expect ask("report")
+      == "totals people=3 mean_wait=8000 longest_wait=11000 mean_journey=28000"
+        + " longest_delay=1000 refused=0\n"
+  })
+}
+
+test "a party walks straight in at doors that are held open for another" {
+  with_server(["--cars", "1", "--keypad", "far=20000"], () => {
+    expect ask("ride a 0 0 5 1") == "assigned a A 2000\n"
+    expect ask("ride b 0 0 5 1 @far") == "assigned b A 20000\n"
+    expect ask("ride c 12000 0 5 1") == "assigned c A 0\n"
+    expect ask("report")
+      == "totals people=3 mean_wait=7333 longest_wait=20000 mean_journey=33000"
+        + " longest_delay=18000 refused=0\n"
+  })
+}
+
+test "a car that waits with its doors closed opens them for a party that comes first" {
+  with_server(["--cars", "1", "--keypad", "far=20000"], () => {
+    expect ask("ride b 0 0 5 1 @far") == "assigned b A 20000\n"
+    expect ask("ride c 12000 0 5 1") == "assigned c A 2000\n"
+  })
+}
+
+test "a pickup that's less than the doors' opening time away isn't passed" {
+  (time, wait) = each((18_000, 0), (18_001, 2999))
+  with_server(["--cars", "1", "--keypad", "far=20000"], () => {
+    expect ask("ride a 0 0 5 1") == "assigned a A 2000\n"
+    expect ask("ride b 0 0 5 1 @far") == "assigned b A 20000\n"
+    expect ask("ride c {time} 0 5 1") == "assigned c A {wait}\n"
+  })
+}
+
+test "a late request's walk counts from its own time" {
+  with_server(["--cars", "1", "--walk-ms", "8000"], () => {
+    expect ask("ride a 20000 0 5 1") == "assigned a A 8000\n"
+    expect ask("ride b 17000 0 5 1") == "assigned b A 8000\n"
+    expect ask("ride c 0 0 5 1") == "assigned c A 22000\n"
+    expect ask("report")
+      == "totals people=3 mean_wait=12666 longest_wait=22000 mean_journey=32666"
+        + " longest_delay=0 refused=0\n"
+  })
+}
+
 // It's one word, because a scene would take `East=5` by itself for an environment variable.
 fn keypad_flag(name: Str, walks: [Span]) -> Text {
   count = if walks.all(walk => walk == walks[0]) { 1 } else { walks.size }
