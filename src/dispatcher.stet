@@ -27,7 +27,7 @@ data Exchange { request: Request, answer: Answer }
 
 pub type Dispatcher {
   bank: Bank,
-  walking: Walking = Walking {},
+  walking: Frozen<Walking> = Frozen.of(Walking {}),  // so that a request's draft doesn't copy it
   answered: Table<Text, Exchange> = Table(),
   done: Tally = Tally.new(),  // the steps that have left the cars' plans
   refused: Int = 0,
@@ -55,7 +55,10 @@ pub type Dispatcher {
 fn Dispatcher.visit_tables(edit self, edit visitor: Visitor) { @answered.visit(edit visitor) }
 
 pub fn new(tower: Tower, take walking: Walking) -> SharedState<Dispatcher> {
-  shared_state.new(Dispatcher { bank: Bank(tower), walking }, Dispatcher.visit_tables)
+  shared_state.new(
+    Dispatcher { bank: Bank(tower), walking: Frozen.of(walking) },
+    Dispatcher.visit_tables,
+  )
 }
 
 spec fn picks_up(step: Step, request: Request, wait: Int) -> Bool {
@@ -140,7 +143,7 @@ pub fn Dispatcher.answer(edit self, id: Str, request: Request) -> Answer {
   // A new request is only refused for a reason that's true, so any other gets a car.
   claim if not (old @answered).has(id) {
     if (old @answered).size() < 1_000_000 {
-      is_fair(@walking, old @bank, @bank, request, result)
+      is_fair(@walking.value, old @bank, @bank, request, result)
     } else {
       result is :full
     }
@@ -166,7 +169,7 @@ pub fn Dispatcher.answer(edit self, id: Str, request: Request) -> Answer {
   }
 
   if @answered.size() >= max_requests { return :full }
-  answer = decide(edit @bank, edit @done, @walking, request)
+  answer = decide(edit @bank, edit @done, @walking.value, request)
   if answer is not :assigned(_, _) { @refused += 1 }
   @answered.put(id, Exchange { request, answer })
   answer

@@ -63,7 +63,8 @@ test "a random crowd gets the model's answers, plans and reports" (seed: u64) {
   var rng = random.new(seed)
   tower = random_tower(edit rng)
   walking = random_walking(edit rng, tower)
-  var dispatcher = Dispatcher { bank: Bank(tower), walking }, model = Model(tower, walking)
+  var dispatcher = Dispatcher { bank: Bank(tower), walking: Frozen.of(walking) }
+  var model = Model(tower, walking)
   for ask in random_asks(edit rng, tower, walking) { ask_both(edit dispatcher, edit model, ask) }
 }
 
@@ -71,7 +72,8 @@ test "a random crowd that finds the plans full gets the model's answers too" (se
   var rng = random.new(seed)
   tower = Tower { ..random_tower(edit rng), cars: 1, floor_ms: 10 }
   walking = random_walking(edit rng, tower)
-  var dispatcher = Dispatcher { bank: Bank(tower), walking }, model = Model(tower, walking)
+  var dispatcher = Dispatcher { bank: Bank(tower), walking: Frozen.of(walking) }
+  var model = Model(tower, walking)
   asks = random_asks(edit rng, tower, walking)
   request = Request { time: asks[0].request.time, from: 0, to: 5, people: tower.capacity }
   for i in 0..500 {
