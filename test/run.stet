@@ -64,6 +64,17 @@ fn search_longest_sweep(socket: net.Socket) {
   if Clock.monotonic() - started > 1s { panic("the search took over a second") }
 }
 
+// Each party asked before all the others and so reaches the car first, and may go ahead of any.
+fn search_every_place(socket: net.Socket) {
+  for i in 0..499 {
+    _ = ask_for(socket, "ride {i} {500_000 - i * 1000} 0 {1 + i * 7 % 20} 1 @far", "assigned")
+  }
+
+  started = Clock.monotonic()
+  _ = ask_for(socket, "ride first 0 0 20 1 @far", "assigned")
+  if Clock.monotonic() - started > 1s { panic("the search took over a second") }
+}
+
 // If the socket cut a long datagram short, what's left of these would be a good request. A
 // reply to any of these would arrive in place of the last request's.
 fn ignore_strays(socket: net.Socket) {
@@ -80,6 +91,10 @@ fn main() {
   with_server(
     ["--cars", "1", "--highest-floor", "1000", "--allowance-ms", "86400000"],
     socket => search_longest_sweep(socket),
+  )
+  with_server(
+    ["--cars", "1", "--capacity", "200", "--allowance-ms", "86400000", "--keypad", "far=86400000"],
+    socket => search_every_place(socket),
   )
   with_server([], socket => fill_memory(socket))
 }
