@@ -1,9 +1,7 @@
 // All the cars, and the clock that the requests' times move.
 import ./car { Car, Offer, is_offer_of }
 import ./route
-import ./rules {
-  adds_trip, can_reach, is_on_its_way, next_floor, people_picked_up, position_before,
-}
+import ./rules { adds_trip, can_reach, is_on_its_way, people_picked_up, position_before }
 import ./step { Step }
 import ./tower { Tower }
 import ./trip { Time, Trip }
@@ -38,7 +36,7 @@ pub spec fn has_done(was: Car, now: Car, done: Int, clock: Int) -> Bool {
   0 <= done <= steps.size
     and (every i in 0..done { steps[i].at - tower.door_open_ms < clock })
     and can_reach(tower, last, now.route.start)
-    and is_on_its_way(tower, last, next_floor(tower, last, steps[done..]), clock, now.route.start)
+    and is_on_its_way(tower, last, steps[done..], clock, now.route.start)
 }
 
 // `now` is what's left of `was` once some steps that were due by `clock` have been done.
@@ -103,6 +101,7 @@ pub fn Bank.assign(edit self, trip: Trip, walks: [Int]) -> Assignment? {
       and now.start == was.start
       and now.steps[chosen.pickup].at == trip.time + chosen.wait
       and trip.time + chosen.wait >= @clock
+      and now.steps[chosen.pickup].call.reaches == max(trip.time + walks[chosen.car], @clock)
   }
 
   claim every i, each in @cars { result?.car == i or each == (old @cars)[i] }
@@ -112,7 +111,10 @@ pub fn Bank.assign(edit self, trip: Trip, walks: [Int]) -> Assignment? {
   var best: Offer? = none, best_car: Size = 0
   for i, each in @cars {
     // The best offer so far is `best_car`'s.
-    invariant if best is some(offer) { best_car < i and is_offer_of(offer, @cars[best_car], trip) }
+    invariant if best is some(offer) {
+      best_car < i
+        and is_offer_of(offer, @cars[best_car], trip, max(trip.time + walks[best_car], @clock))
+    }
 
     // There's one unless all the cars so far were full.
     invariant (best is none) == every k in 0..i { @cars[k].is_full() }

@@ -71,15 +71,16 @@ pub fn Car.advance(edit self, now: Int) -> List<Step> {
 // `car` is the car as it would be with the trip, and `cost` is how much that adds to its plan's.
 pub data Offer { car: Car, pickup: Size, dropoff: Size, cost: i128 }
 
-pub spec fn is_offer_of(offer: Offer, car: Car, trip: Trip) -> Bool {
+pub spec fn is_offer_of(offer: Offer, car: Car, trip: Trip, reaches: Int) -> Bool {
   (offer.car.route.tower, offer.car.route.start) == (car.route.tower, car.route.start)
     and adds_trip(car.route.steps, offer.car.route.steps, trip, offer.pickup, offer.dropoff)
+    and offer.car.route.steps[offer.pickup].call.reaches == reaches
 }
 
 // Tries each place to pick up a party that gets to the car at `reaches`, and returns the cheapest,
 // or the earliest of those that tie.
 pub fn Car.best_offer(self, trip: Trip, reaches: Int = 0) -> Offer? {
-  claim if result is some(offer) { is_offer_of(offer, self, trip) }
+  claim if result is some(offer) { is_offer_of(offer, self, trip, reaches) }
   claim if places_of(@route.tower, trip) <= @route.tower.capacity { (result is none) == @is_full() }
 
   if @is_full() { return none }
@@ -87,7 +88,7 @@ pub fn Car.best_offer(self, trip: Trip, reaches: Int = 0) -> Offer? {
   cost_now = cost(@route)
   var best: Offer? = none
   for pickup in 0..steps.size + 1 {
-    invariant if best is some(offer) { is_offer_of(offer, self, trip) }
+    invariant if best is some(offer) { is_offer_of(offer, self, trip, reaches) }
 
     if would_jump_line(steps[pickup..], trip, reaches) { continue }
 

@@ -7,7 +7,7 @@ import ./step { Step }
 import ./tally { Tally }
 import ./tower { Tower }
 import ./trip { Flaw, Request, has_flaw, is_trip_for, makes_sense }
-import ./walking { Walking, knows_keypad }
+import ./walking { Walking, knows_keypad, walk_of }
 
 // An answer is never forgotten, since a late copy of its request would then be a second party.
 const max_requests = 1_000_000
@@ -45,6 +45,8 @@ pub type Dispatcher {
     }
   }
 
+  claim every method { identical(@walking, old @walking) }
+
   // Once anybody has been given a car, the clock never jumps by more than the longest gap.
   claim every method {
     if head_count(old @bank, old @done) > 0 {
@@ -68,20 +70,35 @@ spec fn picks_up(step: Step, request: Request, wait: Int) -> Bool {
 }
 
 // `now` is what's left of `was` at `clock`, with one pickup and one dropoff more. They're for the
-// request's party, which gets on after `wait`.
-spec fn gains_party(was: Car, now: Car, clock: Int, request: Request, wait: Int) -> Bool {
+// request's party, which has to `walk` to the car, and gets on after `wait`.
+spec fn gains_party(
+  was: Car,
+  now: Car,
+  clock: Int,
+  request: Request,
+  walk: Int,
+  wait: Int,
+) -> Bool {
   steps = now.route.steps
   done = was.route.steps.size + 2 - steps.size
   has_done(was, now, done, clock) and any pickup in 0..steps.size {
-    picks_up(steps[pickup], request, wait) and any dropoff in 0..steps.size {
-      adds_trip(was.route.steps[done..], steps, steps[pickup].call.trip, pickup, dropoff)
-    }
+    picks_up(steps[pickup], request, wait)
+      and steps[pickup].call.reaches == max(request.time + walk, clock)
+      and any dropoff in 0..steps.size {
+        adds_trip(was.route.steps[done..], steps, steps[pickup].call.trip, pickup, dropoff)
+      }
   }
 }
 
 // All that a new request may do to the cars. One that makes sense and isn't too far ahead moves the
 // clock on to its time, and adds its party to the car that the answer names, if there is one.
-spec fn carries_out(was: Bank, now: Bank, request: Request, answer: Answer) -> Bool {
+spec fn carries_out(
+  walking: Walking,
+  was: Bank,
+  now: Bank,
+  request: Request,
+  answer: Answer,
+) -> Bool {
   if answer is not (:assigned(_, _) | :busy) { return now == was }
   now.tower == was.tower
     and now.clock == max(was.clock, request.time)
@@ -89,7 +106,14 @@ spec fn carries_out(was: Bank, now: Bank, request: Request, answer: Answer) -> B
     and now.cars.size == was.cars.size
     and every i in 0..now.cars.size {
       if answer is :assigned(car, wait) and car == i {
-        gains_party(was.cars[i], now.cars[i], now.clock, request, wait)
+        gains_party(
+          was.cars[i],
+          now.cars[i],
+          now.clock,
+          request,
+          walk_of(walking, request, car),
+          wait,
+        )
       } else {
         only_loses_due_steps(was.cars[i], now.cars[i], now.clock)
       }
@@ -140,6 +164,11 @@ pub fn Dispatcher.answer(edit self, id: Str, request: Request) -> Answer {
       and any step in @bank.cars[car].route.steps { picks_up(step, request, wait) }
   }
 
+  // Nobody is told a wait that's too short to walk to their car in.
+  claim if not (old @answered).has(id) and result is :assigned(car, wait) {
+    wait >= walk_of(@walking.value, request, car)
+  }
+
   // A new request is only refused for a reason that's true, so any other gets a car.
   claim if not (old @answered).has(id) {
     if (old @answered).size() < 1_000_000 {
@@ -150,7 +179,9 @@ pub fn Dispatcher.answer(edit self, id: Str, request: Request) -> Answer {
   }
 
   // A new party is added once, and nobody else is dropped, moved or promised another time.
-  claim if not (old @answered).has(id) { carries_out(old @bank, @bank, request, result) }
+  claim if not (old @answered).has(id) {
+    carries_out(@walking.value, old @bank, @bank, request, result)
+  }
 
   // The report counts a new request once, as its people or as a refusal.
   claim if not (old @answered).has(id) {
@@ -177,7 +208,7 @@ pub fn Dispatcher.answer(edit self, id: Str, request: Request) -> Answer {
 
 fn decide(edit bank: Bank, edit done: Tally, walking: Walking, request: Request) -> Answer {
   claim is_fair(walking, old bank, bank, request, result)
-  claim carries_out(old bank, bank, request, result)
+  claim carries_out(walking, old bank, bank, request, result)
   claim head_count(bank, done)
     == head_count(old bank, old done) + if result is :assigned(_, _) { request.people } else { 0 }
 

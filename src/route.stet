@@ -1,7 +1,5 @@
 // A timetable of steps. Its claims hold for every route, so no code can plan one that breaks them.
-import ./rules {
-  adds_trip, allows_for_doors, can_reach, follows, is_on_its_way, next_floor, position_before,
-}
+import ./rules { adds_trip, allows_for_doors, can_reach, follows, is_on_its_way, position_before }
 import ./step { Call, Move, Position, Step }
 import ./tower { Tower }
 import ./trip { Trip, places_of }
@@ -20,6 +18,9 @@ pub type Route {
 
   // Nobody is picked up or dropped off later than first planned, plus the allowance.
   claim every step in @steps { step.at <= step.call.promised + @tower.allowance_ms }
+
+  // Nobody gets on before they've reached the car.
+  claim every step in @steps { step.at >= step.call.reaches }
 
 // Returns the route of an empty car that's waiting at the lobby, with its doors closed.
 pub fn Route.new(tower: Tower) -> Route {
@@ -52,6 +53,7 @@ pub fn Route.with_trip(self, trip: Trip, pickup: Size, dropoff: Size, reaches: I
   require pickup <= dropoff <= @steps.size
   claim if result is some(route) {
     adds_trip(@steps, route.steps, trip, pickup, dropoff)
+      and route.steps[pickup].call.reaches == reaches
       and (route.tower, route.start) == (@tower, @start)
       and route.end().load == @end().load
   }
@@ -97,7 +99,7 @@ pub fn Route.advance(edit self, now: Int) -> List<Step> {
 
   // The car is as far on as it has had time to get, and no farther.
   spec last = position_before(old @start, old @steps, result.size)
-  claim is_on_its_way(@tower, last, next_floor(@tower, last, @steps), now, @start)
+  claim is_on_its_way(@tower, last, @steps, now, @start)
 
   // Nothing can be planned in the past.
   claim @start.opens >= now and @start.leaves >= now

@@ -29,12 +29,12 @@ pub spec fn earliest_time(tower: Tower, before: Position, floor: Int) -> Int {
   before.leaves + distance(before.floor, floor) * tower.floor_ms + tower.door_open_ms
 }
 
-// The step leaves just enough time for the doors, the travel, the people and their wheelchairs.
+// The step leaves just enough time for the doors, travel, walking, people and wheelchairs.
 pub spec fn is_timed(tower: Tower, before: Position, step: Step) -> Bool {
   trip = step.call.trip
   transfer = trip.people * tower.person_ms + trip.wheelchairs * tower.wheelchair_ms
   step.after.floor == floor_of(step.call)
-    and step.at == earliest_time(tower, before, step.after.floor)
+    and step.at == max(earliest_time(tower, before, step.after.floor), step.call.reaches)
     and step.after.is_open
     and step.after.opens == step.at + transfer
     and step.after.leaves == step.after.opens + tower.door_hold_ms + tower.door_close_ms
@@ -66,12 +66,13 @@ pub spec fn is_new_promise(step: Step, trip: Trip, move: Move) -> Bool {
 }
 
 // `now` has the calls of `was` in the same order and with the same promises, and just two more. The
-// trip's party gets on before `was[pickup]`, and then off before `was[dropoff]`.
+// trip's party gets on before `was[pickup]`, and then off before `was[dropoff]`, with no walk.
 pub spec fn adds_trip(was: [Step], now: [Step], trip: Trip, pickup: Int, dropoff: Int) -> Bool {
   0 <= pickup <= dropoff <= was.size
     and now.size == was.size + 2
     and is_new_promise(now[pickup], trip, :board)
     and is_new_promise(now[dropoff + 1], trip, :alight)
+    and now[dropoff + 1].call.reaches == 0
     and (every i in 0..pickup { now[i].call == was[i].call })
     and (every i in pickup..dropoff { now[i + 1].call == was[i].call })
     and (every i in dropoff..was.size { now[i + 2].call == was[i].call })
@@ -96,20 +97,29 @@ pub spec fn can_reach(tower: Tower, before: Position, after: Position) -> Bool {
 }
 
 // A car makes for its next step. With none, it returns to the lobby unless it's set to stay.
-pub spec fn next_floor(tower: Tower, position: Position, steps: [Step]) -> Int {
+spec fn next_floor(tower: Tower, position: Position, steps: [Step]) -> Int {
   if steps.size > 0 { return floor_of(steps[0].call) }
   if tower.stay_when_idle { position.floor } else { tower.lobby }
 }
 
-// A car leaves `before` for `goal` as soon as it can. `after` is the first floor on the way that it
-// hasn't passed by `now`, or the goal if it's there.
+// A car leaves `before` for its next floor as soon as it can. `after` is the first floor on the way
+// that it hasn't passed by `now`, or that floor if it's there. But if its doors are open and it has
+// a step left at this stop, they stay open.
 pub spec fn is_on_its_way(
   tower: Tower,
   before: Position,
-  goal: Int,
+  remaining: [Step],
   now: Int,
   after: Position,
 ) -> Bool {
+  goal = next_floor(tower, before, remaining)
+  if before.is_open and remaining.size > 0 and goal == before.floor {
+    return after.is_open
+      and after.floor == goal
+      and after.opens == max(before.opens, now)
+      and after.leaves == max(before.leaves, now + tower.door_close_ms)
+  }
+
   floors = distance(before.floor, after.floor)
   passes = before.leaves + floors * tower.floor_ms
   floors + distance(after.floor, goal) == distance(before.floor, goal)

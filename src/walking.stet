@@ -19,8 +19,24 @@ pub spec fn knows_keypad(walking: Walking, request: Request) -> Bool {
   if request.keypad is some(name) { walking.keypads.has(name) }
 }
 
+// The party's walk to a car, for claims. It's 0 for a keypad or a car that there isn't.
+pub spec fn walk_of(walking: Walking, request: Request, car: Int) -> Int {
+  usual: Int = if request.keypad is some(name) {
+    walking.keypads.get(name)?.get(car) else 0
+  } else {
+    walking.walk_ms
+  }
+
+  if request.wheelchairs > 0 { (usual * walking.wheelchair_walk_percent + 99) / 100 } else { usual }
+}
+
 // Returns the party's walk to each car, or none if it names a keypad that wasn't set.
 pub fn Walking.to_cars(self, request: Request, cars: CarCount) -> List<Int>? {
+  claim (result is not none) == knows_keypad(self, request)
+  claim if result is some(found) {
+    every car, walk in found { walk == walk_of(self, request, car) }
+  }
+
   walks = if request.keypad is some(name) {
     try @keypads.get(name)
   } else {
