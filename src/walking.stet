@@ -64,6 +64,11 @@ pub table BadKeypad | message: LogLine {
 }
 
 pub fn WalkFlags.to_walking(self, cars: CarCount) -> Walking fails BadKeypad {
+  // No keypad lacks a walk to any car.
+  claim if succeeds {
+    every _, walks in result.keypads { walks.size == cars }
+  }
+
   var keypads = Map<Text, List<Span>>()
   for keypad in @keypads {
     text = keypad.text()
