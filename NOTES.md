@@ -35,20 +35,15 @@
   line leaves its id free.
 - A request with a known id but another time or keypad is `id_reused`, and isn't a retransmission.
   So is one that adds a keypad, or leaves it off.
-- A keypad that wasn't set is `no_such_keypad`, which is named after `party_too_large` and before
-  `too_far_ahead`. An `@` word that isn't last, or has no well-formed name, is `malformed`.
-- A party's walk is its keypad's to that car, or `--walk-ms` if it names none. With any wheelchair
-  it takes `--wheelchair-walk-percent` of that, rounded up. Waits and journeys include the walk.
-- A party reaches a car at its own time plus its walk, or at the clock if that's later. It gets on
-  as soon as it's there and the car is ready. Getting off needs no walk.
-- A car that's early waits at the floor. Open doors stay open, as one stop, and closed ones open
-  just in time. If it's sent elsewhere meanwhile, its doors start to close once their usual hold is
-  over, and no earlier than the clock.
+- `no_such_keypad` is named after `party_too_large` and before `too_far_ahead`, and doesn't move or
+  start the clock. An `@` word that isn't last, or has no well-formed name, is `malformed`.
 - A datagram that's too long, or isn't one of the two commands, gets no reply.
 - A tie goes to the earliest letter, and then to the earliest place in that car's plan.
-- At a stop, people get off in the order that they asked, and then others get on. A new party gets
-  on after those going its way, but may be put ahead if it reaches the car strictly before every one
-  that it passes. It may also fill a gap in an earlier trip than that of a party that asked first.
+- At a stop, people get off and then get on, each in the order that they asked, unless a party is
+  put ahead because it reaches the car first. A new party may still fill a gap in an earlier trip
+  than that of a party that asked before it.
+- A party that's put ahead of another, in a car that's empty, may be taken to its floor while the
+  other is still walking.
 - A car with people in it only takes on those who are going its way.
 - A party walks in while the doors are held, and has them reopened if they're closing.
 - Cars travel at a constant speed. A moving one can be stopped at the next floor that it reaches.

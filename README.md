@@ -28,6 +28,9 @@ people and wheelchairs, and these.
 | `--wait-weight` | 1 | How many times as much waiting costs as riding |
 | `--stay-when-idle` | off | Leaves an idle car where it is. Otherwise it returns to the lobby |
 | `--longest-gap-ms` | 86400000, a day | The most that a request's time may be ahead of the clock |
+| `--keypad NAME=MS` | none | The walk from a keypad to every car, or with `NAME=MS,MS,…` to each car from A on. Repeat it for each keypad |
+| `--walk-ms` | 0 | The walk for a request that names no keypad. Any walk can be up to a day |
+| `--wheelchair-walk-percent` | 200 | The percentage of its walk that a party with any wheelchair takes, rounded up. From 100 to 1000 |
 
 The server tries the pickup at each place in each car's plan where it wouldn't jump the line. From
 there the party rides through every planned stop on its way or, if the car was empty, may go
@@ -40,13 +43,42 @@ up, so a high one packs several floors' riders into one car, sooner than open a 
 It doesn't check who is asking, and a report is larger than its request, so listen only on a
 network that you trust.
 
+## Walking to the cars
+
+Say that the east entrance is five seconds from cars A to C and ten from the rest, and the west one
+is the other way around:
+
+    tmp/main serve --listen 127.0.0.1:9000 \
+      --keypad east=5000,5000,5000,10000,10000,10000 \
+      --keypad west=10000,10000,10000,5000,5000,5000
+
+The example morning's ids say where each lobby party asked, so add that to its request:
+
+    $ sed -E 's/^ride (east|west)-.*/& @\1/' examples/morning.txt |
+        examples/replay.sh 127.0.0.1 9000 | tail -1
+    totals people=273 mean_wait=32195 longest_wait=86036 mean_journey=68485 longest_delay=30000 refused=0
+
+With the keypads moved to five seconds from every car, by `--keypad east=5000 --keypad west=5000`,
+the mean wait is 27696.
+
+- A party reaches a car at its TIME plus its walk, or at the clock if that's later. It gets on once
+  it's there and the car is ready. Getting off needs no walk.
+- A car that's early waits at that floor. Open doors stay open, as one stop, and closed ones open
+  just in time. If it's sent elsewhere meanwhile, its doors start to close once their usual hold is
+  over, and no earlier than the clock.
+- That waiting counts in the cost, and against the others' allowance. So a nearer car may win, or
+  the party may get a later trip.
+- A new party may be put ahead of others who are to get on at its stop, if it reaches the car
+  strictly before every one that it passes. A pickup that's less than the doors' opening time away
+  is fixed, and can't be passed.
+
 ## The protocol
 
 Each datagram is one line of text, of up to 512 bytes. All times are in milliseconds.
 
 | Request | Reply |
 |-|-|
-| `ride ID TIME FROM TO PEOPLE [WHEELCHAIRS]` | `assigned ID CAR WAIT` or `refused ID REASON` |
+| `ride ID TIME FROM TO PEOPLE [WHEELCHAIRS] [@NAME]` | `assigned ID CAR WAIT` or `refused ID REASON` |
 | `report` | `totals people=… mean_wait=… longest_wait=… mean_journey=… longest_delay=… refused=…` |
 
 - ID is unique to the request, and has up to 64 letters, digits and `-_.:`. A keypad that hears
@@ -54,18 +86,21 @@ Each datagram is one line of text, of up to 512 bytes. All times are in millisec
 - TIME is from 0 to 10^15, counted from midnight, 1970 or anything else. The clock never goes back,
   so restart the server before an earlier recording.
 - WHEELCHAIRS is how many of the PEOPLE use one.
-- WAIT is from TIME until the party starts to get on. A journey lasts until it starts to get off,
-  and a delay is how much later than first planned it does either.
+- NAME is the keypad that it's sent from. It has the form of an id, its case matters, and it may be
+  used from any floor.
+- WAIT is from TIME until the party starts to get on, so it includes the walk. A journey lasts until
+  it starts to get off, and a delay is how much later than first planned it does either.
 
 | Reason | Meaning |
 |-|-|
 | `malformed` | The line can't be read. If its id can't be, the reply has `?` there |
 | `bad_time`, `no_such_floor`, `same_floor` | The time or a floor is out of range, or the trip goes nowhere |
 | `bad_party`, `party_too_large` | The numbers of people and wheelchairs make no sense, or need more places than a car has |
+| `no_such_keypad` | No `--keypad` has that name |
 | `too_far_ahead` | The request makes sense, but its time is more than `--longest-gap-ms` after the clock |
 | `id_reused` | A different request had this id |
 | `busy` | Every car's plan is full, at about 500 parties. Ask later, with a new id |
-| `full` | The server has answered a million requests, which take about 170 MB. Restart it |
+| `full` | The server has answered a million requests, which take 190 to 260 MB. Restart it |
 
 The clock starts with the first request that's given a car. The server can't know which times are
 mistakes, so `too_far_ahead` has limits:
@@ -80,23 +115,30 @@ mistakes, so `too_far_ahead` has limits:
 Proved, for all settings and requests:
 - No car is planned over capacity at any point, counting places from the people and the wheelchairs
   in its plan.
-- No pickup or dropoff is planned later than it first was, plus the allowance.
+- No pickup or dropoff is planned later than it first was, plus the allowance, even when a car
+  is held for someone.
+- Nobody is planned to get on before they've had time to walk to their car, whoever asks after
+  them. The walk is their keypad's to that car, or `--walk-ms`, with a wheelchair's percentage.
 - A new request that's given a car adds one pickup and a later dropoff to that car, and nothing to
   any other. No request drops anybody, changes anybody's first planned times or turns the clock
   back. A pickup or a dropoff only leaves its plan once it's less than the doors' opening time away.
 - A retransmitted request gets the same answer and changes nothing, and no answer is forgotten. Any
   other request with that id is `id_reused`, and changes nothing either.
 - The wait in an answer is the one in that car's plan, and the pickup isn't in the past.
-- A new request gets a car unless it makes no sense, it's too far ahead, every car's plan is full,
-  or a million have been answered. The reason that it's refused for is true of it.
+- A new request gets a car unless it makes no sense, its keypad wasn't set, it's too far ahead,
+  every car's plan is full, or a million have been answered. The reason that it's refused for is
+  true of it.
 - Once anybody has been given a car, the clock never jumps by more than the longest gap. A request
-  that's `too_far_ahead` changes neither the clock nor any car's plan.
-- Every plan leaves time for travel, doors, people and wheelchairs. Between its stops a car heads
-  for the next one at the set speed, and an idle one returns to the lobby or stays, as it's set to.
+  that's `no_such_keypad` or `too_far_ahead` changes neither the clock nor any car's plan.
+- Every plan leaves time for travel, doors, people and wheelchairs, and a party gets on as soon as
+  both it and the car are ready. Between its stops a car heads for the next one at the set speed,
+  and an idle one returns to the lobby or stays, as it's set to.
+- Open doors stay open while somebody is still to get on at that stop. If the car is sent elsewhere
+  instead, they don't start to close before the clock.
 - Each move in a plan takes everyone in the car toward their floor, and never past it.
 - A new request adds its party to the report's `people` once if it gets a car. If it makes no sense,
-  or is `too_far_ahead` or `busy`, it adds one to `refused` instead. No other answer changes either
-  figure.
+  or is `no_such_keypad`, `too_far_ahead` or `busy`, it adds one to `refused` instead. No other
+  answer changes either figure.
 - Each ride that's read from a datagram is put to the dispatcher, unchanged. The text of its answer,
   or of the report that was asked for, is what's sent back, once, to whoever asked.
 
@@ -104,17 +146,20 @@ The proofs don't cover receiving a datagram, how a request or an answer is spell
 library that holds the state between requests.
 
 Only tested:
-- That the cheapest of the choices is taken, and the order of parties at a stop. Random crowds
-  are compared with a plain search, and what the cars go on to do is audited against the rules.
+- That the cheapest of the choices is taken, and the order of parties at a stop, including who may
+  pass whom. Random crowds are compared with a plain search, and what the cars go on to do is
+  audited against the rules.
 - That riders are grouped by destination, on a few crowds.
-- Whether a party finds the doors still held, or has them reopened.
+- Whether a party finds the doors still held after a stop's last person, or has them reopened.
+- That with no walks set, the replies are as they were before there were walks.
 - The report's waits, journeys and delays, and which flaw is named when there are several. Random
   crowds with retransmissions, mistakes, late requests and full plans are compared with a model.
 - The text of the datagrams, that the flags become the settings, and that the cars start empty at
   the lobby. Random crowds and settings go through main, and are compared with the same model.
 - The socket, including keypads that ask at once, and datagrams that are empty or too long.
-- That a gap or a wheelchair's places out of range stops the server from starting.
-- The built server at its limits: 26 full plans, one car's slowest search, and a million requests.
+- That a bad keypad, or a gap, a wheelchair's places, a walk or its percentage out of range, stops
+  the server from starting.
+- The built server at its limits: 26 full plans, one car's slowest searches, and a million requests.
 
 Arithmetic is checked for overflow at run time. If a request did hit a bug like that, it would be
 logged, get no reply and change nothing.

@@ -3,11 +3,15 @@
 set -e
 examples="$(dirname "$0")/../examples"
 
+start_server() {
+  "$PROGRAM" serve --listen "127.0.0.1:$PORT" "$@" > ready &
+  server=$!
+  read -r _ < ready
+}
+
 mkfifo ready
-"$PROGRAM" serve --listen "127.0.0.1:$PORT" > ready &
-server=$!
 trap 'kill $server' EXIT
-read -r _ < ready
+start_server
 
 "$examples/replay.sh" 127.0.0.1 "$PORT" < "$examples/morning.txt" > first
 "$examples/replay.sh" 127.0.0.1 "$PORT" < "$examples/morning.txt" > second
@@ -29,3 +33,21 @@ for end in $'\n' $'\r\n'; do
     done
   done
 done
+
+# README.md's trials with two entrances.
+try_keypads() {
+  kill $server
+  wait $server
+  start_server --keypad "east=$1" --keypad "west=$2"
+  sed -E 's/^ride (east|west)-.*/& @\1/' "$examples/morning.txt" |
+    "$examples/replay.sh" 127.0.0.1 "$PORT" > trial
+}
+
+try_keypads 5000,5000,5000,10000,10000,10000 10000,10000,10000,5000,5000,5000
+grep -q '^totals people=273 mean_wait=32195 .* longest_delay=30000 refused=0$' trial
+try_keypads 5000 5000
+grep -q '^totals people=273 mean_wait=27696 .* refused=0$' trial
+
+# Keypads that are at the cars change no reply.
+try_keypads 0 0
+cmp first trial
