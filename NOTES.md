@@ -1,16 +1,18 @@
 # Notes
 
 ## Open questions
-- Should a party pass one whose pickup is less than the doors' opening time away? Such a pickup was
-  already fixed, and the ticket on walks doesn't name that rule, so it still is, even at doors that
-  are held open. With `--cars 1 --keypad far=20000`, after `ride a 0 0 5 1` and
-  `ride b 0 0 5 1 @far`, a party that asks at 18000 walks in. One that asks at 18001 waits for b.
+- Should a late copy of a request still get its answer once its id has passed to another? The ticket
+  on ids makes it `id_reused`, since it differs from the id's owner. But rule 3 and SPEC.md promise
+  the same answer, and the ticket doesn't name that rule, so it gets it. With
+  `--reuse-ids-after-ms 60000`, after `ride a 0 0 5 1` and `ride a 60000 0 7 2`, the first line
+  again gets `assigned a A 2000`. It adds nobody, and doesn't take the id back.
 
 ## Rules that must always hold
 1. No car is ever planned to carry more than fits in it, counting each wheelchair's places.
 2. However many people ask after me, I'm picked up and dropped off no later than first planned, plus
    the allowance. That includes any time that my car is held for someone who's walking to it.
 3. If my keypad sends my request again, I get the same answer, and nobody is added to any car.
+   That holds even after another request has taken my id.
 4. Once I'm given a car, that car picks me up and then drops me off. The wait that I'm told is the
    one in its plan.
 5. A plan can really be run: it leaves time for travel, doors, boarding and wheelchairs, and puts
@@ -21,6 +23,10 @@
 8. I'm never planned to get on before I can have reached my car, whoever asks after me.
 9. With no keypads and no walk set, a request that names no keypad gets the reply that it would from
    a server that knew nothing of walks.
+10. A request that takes a free id gets the car and wait, or the refusal, that it would with an id
+    that was never used.
+11. Without `--reuse-ids-after-ms`, an id is never free again, and every reply is the one from a
+    server that knew nothing of that setting.
 
 ## Other rules
 - Boarding times, the cost of a choice and the report count people, and not places.
@@ -31,10 +37,13 @@
   own time.
 - A request that's refused as making no sense doesn't move the clock, or start it. One that's `busy`
   does move it.
-- A refusal is repeated just as a car is, so a corrected request needs a new id. Only a `malformed`
-  line leaves its id free.
-- A request with a known id but another time or keypad is `id_reused`, and isn't a retransmission.
-  So is one that adds a keypad, or leaves it off.
+- A refusal is repeated just as a car is, so a corrected request needs an id that's free. Only
+  `malformed`, `id_reused` and `full` take no id.
+- A request with a known id but another time or keypad isn't a retransmission, and nor is one that
+  adds a keypad, or leaves it off. It's `id_reused` unless it finds the id free.
+- An id is free for a request whose time is at least `--reuse-ids-after-ms` later than that of the
+  request that last took it. Times count as they were sent, even if they're `bad_time` or
+  `too_far_ahead`, so a time that's mistyped far ahead takes its id and keeps it that much longer.
 - `no_such_keypad` is named after `party_too_large` and before `too_far_ahead`, and doesn't move or
   start the clock. An `@` word that isn't last, or has no well-formed name, is `malformed`.
 - A datagram that's too long, or isn't one of the two commands, gets no reply.
@@ -47,6 +56,7 @@
 - A car with people in it only takes on those who are going its way.
 - A party walks in while the doors are held, and has them reopened if they're closing.
 - Cars travel at a constant speed. A moving one can be stopped at the next floor that it reaches.
-- A pickup or a dropoff can't be put off or passed once it's less than the doors' opening time away.
+- A pickup or a dropoff can't be put off or passed once it's less than the doors' opening time away,
+  even at doors that are held open.
 - The report counts people and not parties, rounds its means down, and takes unfinished rides as
   they're now planned. Its `refused` counts requests, apart from `malformed`, `id_reused` and `full`.
