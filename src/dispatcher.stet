@@ -28,11 +28,23 @@ data Exchange { request: Request, answer: Answer }
 pub type Dispatcher {
   bank: Bank,
   walking: Frozen<Walking> = Frozen.of(Walking {}),  // so that a request's draft doesn't copy it
-  answered: Table<Text, Exchange> = Table(),
+  owners: Table<Text, Exchange> = Table(),  // the request that last took each id
+  former_owners: Table<(Text, Request), Answer> = Table(),  // those that took it before
   done: Tally = Tally.new(),  // the steps that have left the cars' plans
   refused: Int = 0,
 }
-  claim @answered.size() <= max_requests
+  claim @owners.size() + @former_owners.size() <= max_requests
+
+  // Each of an id's owners has a later time than those before it, so none can own it twice.
+  claim every id: Text {
+    every request: Request {
+      if @former_owners.has((id, request)) {
+        @bank.tower.reuse_ids_after_ms is not none
+          and @owners.get(id) is some(owner)
+          and request.time < owner.request.time
+      }
+    }
+  }
 
   // The clock has started exactly when somebody has been given a car.
   claim if @bank.has_started { head_count(@bank, @done) > 0 } else { head_count(@bank, @done) == 0 }
@@ -41,7 +53,11 @@ pub type Dispatcher {
   // answer.
   claim every method {
     @bank.tower == old @bank.tower and @bank.clock >= old @bank.clock and every id: Text {
-      if (old @answered).has(id) { @answered.get(id) == (old @answered).get(id) }
+      every request: Request {
+        if answer_given(old self, id, request) is some(answer) {
+          answer_given(self, id, request) == answer
+        }
+      }
     }
   }
 
@@ -54,7 +70,10 @@ pub type Dispatcher {
     }
   }
 
-fn Dispatcher.visit_tables(edit self, edit visitor: Visitor) { @answered.visit(edit visitor) }
+fn Dispatcher.visit_tables(edit self, edit visitor: Visitor) {
+  @owners.visit(edit visitor)
+  @former_owners.visit(edit visitor)
+}
 
 pub fn new(tower: Tower, take walking: Walking) -> SharedState<Dispatcher> {
   shared_state.new(
@@ -139,39 +158,61 @@ spec fn is_fair(walking: Walking, was: Bank, now: Bank, request: Request, answer
 // Everyone who has been picked up, or is to be.
 spec fn head_count(bank: Bank, done: Tally) -> Int { done.people + people_waiting(bank.cars) }
 
+// What this very request was told when it took its id, whoever has the id now.
+spec fn answer_given(dispatcher: Dispatcher, id: Str, request: Request) -> Answer? {
+  if dispatcher.owners.get(id) is some(owner) and owner.request == request { return owner.answer }
+  dispatcher.former_owners.get((id, request))
+}
+
+// How many requests have taken an id.
+spec fn request_count(dispatcher: Dispatcher) -> Int {
+  dispatcher.owners.size() + dispatcher.former_owners.size()
+}
+
+// The id was never used, or the request is late enough after the one that last took it.
+spec fn finds_id_free(dispatcher: Dispatcher, id: Str, request: Request) -> Bool {
+  owner = dispatcher.owners.get(id) else return true
+  dispatcher.bank.tower.reuse_ids_after_ms is some(gap) and request.time >= owner.request.time + gap
+}
+
 pub fn Dispatcher.answer(edit self, id: Str, request: Request) -> Answer {
+  spec is_new = finds_id_free(old self, id, request)
+
   // A retransmitted request gets the same answer, and changes nothing.
-  claim if (old @answered).get(id) is some(earlier) {
-    identical(self, old self)
-      and result == if earlier.request == request { earlier.answer } else { :id_reused }
+  claim if answer_given(old self, id, request) is some(earlier) {
+    result == earlier and identical(self, old self)
   }
 
-  // Every request that reaches the cars is remembered, and none is forgotten.
-  claim if result is :id_reused | :full {
+  // Any other request whose id isn't free is refused.
+  claim if not is_new and answer_given(old self, id, request) is none { result is :id_reused }
+
+  // Every request that reaches the cars is remembered, owns its id and counts toward the million.
+  claim if not is_new or result is :full {
     identical(self, old self)
   } else {
-    @answered.get(id) == Exchange { request, answer: result }
+    @owners.get(id) == Exchange { request, answer: result }
+      and request_count(self) == request_count(old self) + 1
   }
 
   claim every other: Text {
-    other == id or @answered.get(other) == (old @answered).get(other)
+    other == id or @owners.get(other) == (old @owners).get(other)
   }
 
   // The wait that a new party is told is the promise that its car's plan holds.
-  claim if not (old @answered).has(id) and result is :assigned(car, wait) {
+  claim if is_new and result is :assigned(car, wait) {
     wait >= 0
       and car < @bank.cars.size
       and any step in @bank.cars[car].route.steps { picks_up(step, request, wait) }
   }
 
   // Nobody is told a wait that's too short to walk to their car in.
-  claim if not (old @answered).has(id) and result is :assigned(car, wait) {
+  claim if is_new and result is :assigned(car, wait) {
     wait >= walk_of(@walking.value, request, car)
   }
 
   // A new request is only refused for a reason that's true, so any other gets a car.
-  claim if not (old @answered).has(id) {
-    if (old @answered).size() < 1_000_000 {
+  claim if is_new {
+    if request_count(old self) < 1_000_000 {
       is_fair(@walking.value, old @bank, @bank, request, result)
     } else {
       result is :full
@@ -179,12 +220,12 @@ pub fn Dispatcher.answer(edit self, id: Str, request: Request) -> Answer {
   }
 
   // A new party is added once, and nobody else is dropped, moved or promised another time.
-  claim if not (old @answered).has(id) {
+  claim if is_new {
     carries_out(@walking.value, old @bank, @bank, request, result)
   }
 
   // The report counts a new request once, as its people or as a refusal.
-  claim if not (old @answered).has(id) {
+  claim if is_new {
     more_people = head_count(@bank, @done) - head_count(old @bank, old @done)
     more_refused = @refused - old @refused
     match result {
@@ -195,15 +236,24 @@ pub fn Dispatcher.answer(edit self, id: Str, request: Request) -> Answer {
     }
   }
 
-  if @answered.get(id) is some(earlier) {
-    return if earlier.request == request { earlier.answer } else { :id_reused }
+  if @owners.get(id) is some(owner) {
+    if owner.request == request { return owner.answer }
+    if not is_free_again(@bank.tower, owner.request, request) {
+      return @former_owners.get((id, request)) else :id_reused
+    }
   }
 
-  if @answered.size() >= max_requests { return :full }
+  if @owners.size() + @former_owners.size() >= max_requests { return :full }
   answer = decide(edit @bank, edit @done, @walking.value, request)
   if answer is not :assigned(_, _) { @refused += 1 }
-  @answered.put(id, Exchange { request, answer })
+  if @owners.get(id) is some(owner) { @former_owners.put((id, owner.request), owner.answer) }
+  @owners.put(id, Exchange { request, answer })
   answer
+}
+
+// Neither time has been checked, so their difference may not fit in an Int.
+fn is_free_again(tower: Tower, owner: Request, request: Request) -> Bool {
+  tower.reuse_ids_after_ms is some(gap) and i128(request.time) - owner.time >= gap
 }
 
 fn decide(edit bank: Bank, edit done: Tally, walking: Walking, request: Request) -> Answer {

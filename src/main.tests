@@ -88,6 +88,95 @@ test "keypads that ask at once, and repeat each other, don't overfill a car" {
   })
 }
 
+test "an id is free at exactly the set time, which then counts from its new owner's" {
+  with_server(["--reuse-ids-after-ms", "60000"], () => {
+    expect ask("ride a 0 0 5 1") == "assigned a A 2000\n"
+    expect ask("ride a 59999 0 7 2") == "refused a id_reused\n"
+    expect ask("ride a 60000 0 7 2") == "assigned a A 2000\n"
+    expect ask("ride a 119999 0 9 1") == "refused a id_reused\n"
+    expect ask("ride a 120000 0 9 1") == "assigned a A 2000\n"
+    expect ask("report")
+      == "totals people=4 mean_wait=2000 longest_wait=2000 mean_journey=21500"
+        + " longest_delay=0 refused=0\n"
+  })
+}
+
+test "by default an id is still taken a day later" {
+  with_server([], () => {
+    expect ask("ride a 0 0 5 1") == "assigned a A 2000\n"
+    expect ask("ride a 86400000 0 5 1") == "refused a id_reused\n"
+  })
+}
+
+test "a refused request takes its id, and a malformed line doesn't" {
+  with_server(["--reuse-ids-after-ms", "60000"], () => {
+    expect ask("ride a 0 5 5 1") == "refused a same_floor\n"
+    expect ask("ride a 1000 0 5 1") == "refused a id_reused\n"
+    expect ask("ride a 60000 0 99 1") == "refused a no_such_floor\n"
+    expect ask("ride a 60001 0 5 1") == "refused a id_reused\n"
+    expect ask("ride a 120000 0 5") == "refused a malformed\n"
+    expect ask("ride a 120000 0 5 1") == "assigned a A 2000\n"
+    expect ask("report")
+      == "totals people=1 mean_wait=2000 longest_wait=2000 mean_journey=18000"
+        + " longest_delay=0 refused=2\n"
+  })
+}
+
+test "the two times decide whether an id is free, and not the clock" {
+  with_server(["--reuse-ids-after-ms", "60000"], () => {
+    expect ask("ride a 0 0 5 1") == "assigned a A 2000\n"
+    expect ask("ride b 100000 0 5 1") == "assigned b A 2000\n"
+    expect ask("ride a 30000 0 7 1") == "refused a id_reused\n"
+    expect ask("ride b 0 0 7 1") == "refused b id_reused\n"
+    expect ask("ride a 60000 0 5 1") == "assigned a A 43000\n"
+    expect ask("report")
+      == "totals people=3 mean_wait=15666 longest_wait=43000 mean_journey=32333"
+        + " longest_delay=1000 refused=0\n"
+  })
+}
+
+test "two parties with one id both ride, though the first hasn't left the lobby" {
+  with_server(["--cars", "1", "--reuse-ids-after-ms", "1000"], () => {
+    expect ask("ride a 0 0 5 1") == "assigned a A 2000\n"
+    expect ask("ride a 1000 0 9 1") == "assigned a A 2000\n"
+    expect ask("report")
+      == "totals people=2 mean_wait=2000 longest_wait=2000 mean_journey=25750"
+        + " longest_delay=1000 refused=0\n"
+  })
+}
+
+test "a late copy of a request gets the same answer, however often its id has been taken since" {
+  with_server(["--reuse-ids-after-ms", "60000"], () => {
+    for _ in 0..2 {
+      expect ask("ride a 0 3 5 1") == "assigned a A 6500\n"
+      expect ask("ride a 59999 0 7 2") == "refused a id_reused\n"
+      expect ask("ride a 60000 5 5 1") == "refused a same_floor\n"
+      expect ask("ride a 120000 0 7 2") == "assigned a A 2000\n"
+    }
+
+    // It has to be an exact copy, and it doesn't take the id back.
+    expect ask("ride a 0 3 5 2") == "refused a id_reused\n"
+    expect ask("ride a 0 3 5 1") == "assigned a A 6500\n"
+    expect ask("ride a 179999 0 5 1") == "refused a id_reused\n"
+    expect ask("report")
+      == "totals people=3 mean_wait=3500 longest_wait=6500 mean_journey=20666"
+        + " longest_delay=0 refused=1\n"
+  })
+}
+
+test "a time that's refused still takes a free id, and counts as it was sent" {
+  with_server(["--reuse-ids-after-ms", "60000"], () => {
+    expect ask("ride a {Int.min_value()} 0 5 1") == "refused a bad_time\n"
+    expect ask("ride a 0 0 5 1") == "assigned a A 2000\n"
+    expect ask("ride a 306000000 0 5 1") == "refused a too_far_ahead\n"
+    expect ask("ride a 60000 0 5 1") == "refused a id_reused\n"
+    expect ask("ride a {Int.max_value()} 0 5 1") == "refused a bad_time\n"
+    expect ask("ride a {Int.max_value()} 0 6 1") == "refused a id_reused\n"
+    expect ask("ride a -2 0 5 1") == "refused a id_reused\n"
+    expect ask("ride a 0 0 5 1") == "assigned a A 2000\n"
+  })
+}
+
 test "a request that can't be served is told why" {
   with_server(["--wheelchair-places", "1"], () => {
     expect ask("ride a -1 0 5 1") == "refused a bad_time\n"

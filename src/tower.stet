@@ -30,6 +30,7 @@ pub data Tower is cli.Cli {
   wait_weight: Weight = 1,           // how many times as much waiting costs as riding
   stay_when_idle: Bool = false,      // leave an idle car where it is
   longest_gap_ms: Gap = 86_400_000,  // the most that a request's time may be ahead of the clock
+  reuse_ids_after_ms: Gap? = none,   // how much later a request's time must be to use an id again
 }
   where lowest_floor <= lobby <= highest_floor,
     "--lobby must be between --lowest-floor and --highest-floor"
