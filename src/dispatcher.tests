@@ -83,5 +83,5 @@ test "a random crowd that finds the plans full gets the model's answers too" (se
 
   for ask in asks { ask_both(edit dispatcher, edit model, ask) }
 
-  expect asks.any(ask => dispatcher.owners.get(ask.id)?.answer == :busy)
+  expect asks.any(ask => dispatcher.answer(ask.id, ask.request) == :busy)
 }

@@ -1,6 +1,6 @@
 // Random towers and crowds, for the tests of the bank, the dispatcher and the server.
 import random
-import ./tower { Span, Tower }
+import ./tower { Gap, Span, Tower }
 import ./trip { Request, Trip }
 import ./walking { Walking }
 
@@ -26,6 +26,7 @@ pub fn random_tower(edit rng: random.Rng) -> Tower {
     wait_weight: pick(edit rng, [1, 3]),
     stay_when_idle: rng.below(2) == 0,
     longest_gap_ms: pick(edit rng, [40, 700_000, 86_400_000, 10.pow(15), 10.pow(15)]),
+    reuse_ids_after_ms: Gap.of(pick(edit rng, [0, 0, 1, 5, 40, 10.pow(15)])),  // 0 leaves it unset
   }
 }
 
@@ -114,6 +115,12 @@ fn altered(edit rng: random.Rng, tower: Tower, request: Request) -> Request {
   }
 }
 
+// Moves a request's time to just before its id is free, or to just when it is.
+fn come_round(edit rng: random.Rng, tower: Tower, request: Request) -> Request {
+  gap = tower.reuse_ids_after_ms else 40
+  Request { ..request, time: request.time + gap - rng.below(2) }
+}
+
 // A crowd as the keypads send it, with retransmissions, reused ids and mistakes among it.
 pub fn random_asks(edit rng: random.Rng, tower: Tower, walking: Walking) -> List<Ask> {
   var asks = List<Ask>()
@@ -127,9 +134,14 @@ pub fn random_asks(edit rng: random.Rng, tower: Tower, walking: Walking) -> List
       0 => asks.push(earlier)
       1 => asks.push(Ask { ..earlier, request: altered(edit rng, tower, earlier.request) })
       2 => asks.push(Ask { id: "odd-{i}", request: altered(edit rng, tower, earlier.request) })
+      3 => asks.push(Ask { ..earlier, request: come_round(edit rng, tower, earlier.request) })
+      4 => asks.push(Ask { ..earlier, request: asks[asks.size - 1].request })
       else => {}
     }
   }
+
+  // Late copies, by when some of their ids have been taken again.
+  for _ in 0..5 { asks.push(copy asks[rng.below(asks.size)]) }
 
   asks
 }

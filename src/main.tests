@@ -164,6 +164,19 @@ test "a late copy of a request gets the same answer, however often its id has be
   })
 }
 
+test "keypads that send an id's old and new requests at once add each party once" {
+  with_server(["--cars", "2", "--capacity", "4", "--reuse-ids-after-ms", "1000"], () => {
+    expect ask("ride a 0 0 12 3") == "assigned a A 2000\n"
+    replies = simulate(only: [], () => {
+      tasks.map_index(6, i => ask("ride a {i % 2 * 1000} 0 12 3", keypad: "keypad-{i}"))
+    })
+
+    for i, reply in replies { expect reply == "assigned a {["A", "B"][i % 2]} 2000\n" }
+
+    expect ask("report").starts_with("totals people=6 ")
+  })
+}
+
 test "a time that's refused still takes a free id, and counts as it was sent" {
   with_server(["--reuse-ids-after-ms", "60000"], () => {
     expect ask("ride a {Int.min_value()} 0 5 1") == "refused a bad_time\n"
@@ -434,6 +447,7 @@ fn flags_for(tower: Tower, walking: Walking) -> List<Text> {
     --stop-penalty-ms {tower.stop_penalty_ms} --wait-weight {tower.wait_weight}
     --longest-gap-ms {tower.longest_gap_ms} --wheelchair-places {tower.wheelchair_places}
     {if tower.stay_when_idle { "--stay-when-idle" } else { "" }}
+    {if tower.reuse_ids_after_ms is some(gap) { "--reuse-ids-after-ms {gap}" } else { "" }}
     --walk-ms {walking.walk_ms} --wheelchair-walk-percent {walking.wheelchair_walk_percent}
     {walking.keypads.map((name, walks) => keypad_flag(name, walks)).join(" ")}
     """

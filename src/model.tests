@@ -21,12 +21,19 @@ pub fn Model.new(tower: Tower, take walking: Walking) -> Model {
 pub fn Model.ride(edit self, ask: Ask) -> Text {
   for (earlier, reply) in @first_replies {
     if earlier == ask { return reply }
-    if earlier.id == ask.id { return "refused {ask.id} id_reused\n" }
   }
+
+  if not @finds_id_free(ask) { return "refused {ask.id} id_reused\n" }
 
   reply = @first_reply(ask)
   @first_replies.push((ask, reply))
   reply
+}
+
+fn Model.finds_id_free(self, ask: Ask) -> Bool {
+  (owner, _) = @first_replies.last_where(((earlier, _)) => earlier.id == ask.id) else return true
+  wait = @bank.tower.reuse_ids_after_ms else return false
+  ask.request.time >= owner.request.time + wait
 }
 
 fn Model.first_reply(edit self, ask: Ask) -> Text {
