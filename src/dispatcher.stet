@@ -61,6 +61,15 @@ pub type Dispatcher {
     }
   }
 
+  // A request that's `id_reused` is so however late it's sent again, whoever has the id by then.
+  claim every method {
+    every id: Text {
+      every request: Request {
+        if is_id_reused(old self, id, request) { is_id_reused(self, id, request) }
+      }
+    }
+  }
+
   claim every method { identical(@walking, old @walking) }
 
   // Once anybody has been given a car, the clock never jumps by more than the longest gap.
@@ -175,6 +184,10 @@ spec fn finds_id_free(dispatcher: Dispatcher, id: Str, request: Request) -> Bool
   dispatcher.bank.tower.reuse_ids_after_ms is some(gap) and request.time >= owner.request.time + gap
 }
 
+spec fn is_id_reused(dispatcher: Dispatcher, id: Str, request: Request) -> Bool {
+  not finds_id_free(dispatcher, id, request) and answer_given(dispatcher, id, request) is none
+}
+
 pub fn Dispatcher.answer(edit self, id: Str, request: Request) -> Answer {
   spec is_new = finds_id_free(old self, id, request)
 
@@ -184,7 +197,7 @@ pub fn Dispatcher.answer(edit self, id: Str, request: Request) -> Answer {
   }
 
   // Any other request whose id isn't free is refused.
-  claim if not is_new and answer_given(old self, id, request) is none { result is :id_reused }
+  claim if is_id_reused(old self, id, request) { result is :id_reused }
 
   // Every request that reaches the cars is remembered, owns its id and counts toward the million.
   claim if not is_new or result is :full {
@@ -249,6 +262,23 @@ pub fn Dispatcher.answer(edit self, id: Str, request: Request) -> Answer {
   if @owners.get(id) is some(owner) { @former_owners.put((id, owner.request), owner.answer) }
   @owners.put(id, Exchange { request, answer })
   answer
+}
+
+// A free id is as good as one that was never used: the answer, the plans and the totals are the
+// same. It only states that rule, so nothing calls it.
+pub fn free_id_is_like_new(
+  dispatcher: Dispatcher,
+  id: Str,
+  unused_id: Str,
+  request: Request,
+) -> Bool {
+  claim if finds_id_free(dispatcher, id, request) and not dispatcher.owners.has(unused_id) {
+    result
+  }
+
+  var reused = dispatcher, fresh = dispatcher
+  reused.answer(id, request) == fresh.answer(unused_id, request)
+    and (reused.bank, reused.done, reused.refused) == (fresh.bank, fresh.done, fresh.refused)
 }
 
 // Neither time has been checked, so their difference may not fit in an Int.
