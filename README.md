@@ -28,6 +28,7 @@ people and wheelchairs, and these.
 | `--wait-weight` | 1 | How many times as much waiting costs as riding |
 | `--stay-when-idle` | off | Leaves an idle car where it is. Otherwise it returns to the lobby |
 | `--longest-gap-ms` | 86400000, a day | The most that a request's time may be ahead of the clock |
+| `--reuse-ids-after-ms` | never | How much later a request's time must be to use an id again. From 1 to 10^15 |
 | `--keypad NAME=MS` | none | The walk from a keypad to every car, or with `NAME=MS,MS,…` to each car from A on. Repeat it for each keypad |
 | `--walk-ms` | 0 | The walk for a request that names no keypad. Any walk can be up to a day |
 | `--wheelchair-walk-percent` | 200 | The percentage of its walk that a party with any wheelchair takes, rounded up. From 100 to 1000 |
@@ -42,6 +43,34 @@ up, so a high one packs several floors' riders into one car, sooner than open a 
 
 It doesn't check who is asking, and a report is larger than its request, so listen only on a
 network that you trust.
+
+## Replaying several mornings
+
+If the keypads' ids start again each night, free them after half a day:
+
+    tmp/main serve --listen 127.0.0.1:9000 --reuse-ids-after-ms 43200000
+
+Then send the mornings in order, for one report on them all. The times have to keep rising, so if
+each recording counts from its own midnight, add 86400000 for each day since the first. Here the
+example morning stands in for two days:
+
+    $ for day in 0 1; do
+        awk -v day=$day '$1 == "ride" { $3 = sprintf("%.0f", $3 + day * 86400000) } { print }' \
+          examples/morning.txt
+      done | examples/replay.sh 127.0.0.1 9000 | tail -1
+    totals people=546 mean_wait=24598 longest_wait=84303 mean_journey=60853 longest_delay=30000 refused=0
+
+If a day is skipped, as over a weekend, raise `--longest-gap-ms` too, or all that follows is
+`too_far_ahead`. 604800000 allows a week.
+
+- An id belongs to the request that last took it, whether that was given a car or refused. One
+  that's `malformed`, `id_reused` or `full` takes no id.
+- A request whose TIME is at least the setting later than that one's finds the id free. The clock
+  makes no difference. It's a new request, which takes the id, and counts toward the million.
+- The earlier party's ride goes on, and stays in the report. A late copy of its request still gets
+  the answer that it did, and adds nobody.
+- A TIME that's mistyped far ahead takes a free id even though it's refused, and then that id isn't
+  free until the setting has passed from the mistyped time.
 
 ## Walking to the cars
 
@@ -81,8 +110,8 @@ Each datagram is one line of text, of up to 512 bytes. All times are in millisec
 | `ride ID TIME FROM TO PEOPLE [WHEELCHAIRS] [@NAME]` | `assigned ID CAR WAIT` or `refused ID REASON` |
 | `report` | `totals people=… mean_wait=… longest_wait=… mean_journey=… longest_delay=… refused=…` |
 
-- ID is unique to the request, and has up to 64 letters, digits and `-_.:`. A keypad that hears
-  nothing sends the same line again.
+- ID is unique to the request, unless `--reuse-ids-after-ms` has freed it. It has up to 64 letters,
+  digits and `-_.:`. A keypad that hears nothing sends the same line again.
 - TIME is from 0 to 10^15, counted from midnight, 1970 or anything else. The clock never goes back,
   so restart the server before an earlier recording.
 - WHEELCHAIRS is how many of the PEOPLE use one.
@@ -98,7 +127,7 @@ Each datagram is one line of text, of up to 512 bytes. All times are in millisec
 | `bad_party`, `party_too_large` | The numbers of people and wheelchairs make no sense, or need more places than a car has |
 | `no_such_keypad` | No `--keypad` has that name |
 | `too_far_ahead` | The request makes sense, but its time is more than `--longest-gap-ms` after the clock |
-| `id_reused` | A different request had this id |
+| `id_reused` | A different request has this id, and it isn't free again |
 | `busy` | Every car's plan is full, at about 500 parties. Ask later, with a new id |
 | `full` | The server has answered a million requests, which take 190 to 260 MB. Restart it |
 
@@ -122,8 +151,13 @@ Proved, for all settings and requests:
 - A new request that's given a car adds one pickup and a later dropoff to that car, and nothing to
   any other. No request drops anybody, changes anybody's first planned times or turns the clock
   back. A pickup or a dropoff only leaves its plan once it's less than the doors' opening time away.
-- A retransmitted request gets the same answer and changes nothing, and no answer is forgotten. Any
-  other request with that id is `id_reused`, and changes nothing either.
+- A retransmitted request gets the same answer and changes nothing, even after its id has been taken
+  again, and no answer is forgotten. Any other request whose id isn't free is `id_reused`, however
+  late it's sent again, and changes nothing either.
+- A used id is free just when `--reuse-ids-after-ms` is set, and the request's time is at least that
+  much later than its owner's. A request that finds its id free is a new one in all that's said
+  here. It gets the same answer, and leaves the same plans and totals, as with an id that was never
+  used. Unless it's `full`, it takes the id and counts toward the million.
 - The wait in an answer is the one in that car's plan, and the pickup isn't in the past.
 - A new request gets a car unless it makes no sense, its keypad wasn't set, it's too far ahead,
   every car's plan is full, or a million have been answered. The reason that it's refused for is
@@ -151,15 +185,17 @@ Only tested:
   audited against the rules.
 - That riders are grouped by destination, on a few crowds.
 - Whether a party finds the doors still held after a stop's last person, or has them reopened.
-- That with no walks set, the replies are as they were before there were walks.
+- That with no walks set, the replies are as they were before there were walks, and likewise
+  without `--reuse-ids-after-ms`.
 - The report's waits, journeys and delays, and which flaw is named when there are several. Random
   crowds with retransmissions, mistakes, late requests and full plans are compared with a model.
 - The text of the datagrams, that the flags become the settings, and that the cars start empty at
   the lobby. Random crowds and settings go through main, and are compared with the same model.
 - The socket, including keypads that ask at once, and datagrams that are empty or too long.
-- That a bad keypad, or a gap, a wheelchair's places, a walk or its percentage out of range, stops
-  the server from starting.
-- The built server at its limits: 26 full plans, one car's slowest searches, and a million requests.
+- That a bad keypad, or a gap, a time for reusing ids, a wheelchair's places, a walk or its
+  percentage out of range, stops the server from starting.
+- The built server at its limits: 26 full plans, one car's slowest searches, and a million requests,
+  with an id each or all with the same one.
 
 Arithmetic is checked for overflow at run time. If a request did hit a bug like that, it would be
 logged, get no reply and change nothing.

@@ -9,6 +9,12 @@ start_server() {
   read -r _ < ready
 }
 
+restart_server() {
+  kill $server
+  wait $server
+  start_server "$@"
+}
+
 mkfifo ready
 trap 'kill $server' EXIT
 start_server
@@ -36,9 +42,7 @@ done
 
 # README.md's trials with two entrances.
 try_keypads() {
-  kill $server
-  wait $server
-  start_server --keypad "east=$1" --keypad "west=$2"
+  restart_server --keypad "east=$1" --keypad "west=$2"
   sed -E 's/^ride (east|west)-.*/& @\1/' "$examples/morning.txt" |
     "$examples/replay.sh" 127.0.0.1 "$PORT" > trial
 }
@@ -51,3 +55,27 @@ grep -q '^totals people=273 mean_wait=27696 .* refused=0$' trial
 # Keypads that are at the cars change no reply.
 try_keypads 0 0
 cmp first trial
+
+# README.md's several mornings. Each argument is a day on which the example morning is repeated.
+replay_days() {
+  for day in "$@"; do
+    awk -v day=$day '$1 == "ride" { $3 = sprintf("%.0f", $3 + day * 86400000) } { print }' \
+      "$examples/morning.txt"
+  done | "$examples/replay.sh" 127.0.0.1 "$PORT"
+}
+
+restart_server --reuse-ids-after-ms 43200000
+replay_days 0 1 > mornings
+{
+  head -200 first
+  head -200 first
+  echo "totals people=546 mean_wait=24598 longest_wait=84303 mean_journey=60853" \
+    "longest_delay=30000 refused=0"
+} | cmp - mornings
+
+# Both mornings are retransmitted, though the first one's ids have all been taken again.
+replay_days 0 1 | cmp - mornings
+
+# A Friday and a Monday.
+restart_server --reuse-ids-after-ms 43200000 --longest-gap-ms 604800000
+replay_days 0 3 | cmp - mornings
