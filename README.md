@@ -141,43 +141,52 @@ mistakes, so `too_far_ahead` has limits:
 
 ## What's proved, and what's tested
 
-Proved, for all settings and requests:
-- No car is planned over capacity at any point, counting places from the people and the wheelchairs
-  in its plan.
+The rules below are proved for all settings and requests. In them, a request is *new* if its id was
+never used, or is free again.
+
+The plans:
+- No car is planned over capacity at any point, counting each wheelchair's places.
 - No pickup or dropoff is planned later than it first was, plus the allowance, even when a car
   is held for someone.
 - Nobody is planned to get on before they've had time to walk to their car, whoever asks after
   them. The walk is their keypad's to that car, or `--walk-ms`, with a wheelchair's percentage.
-- A new request that's given a car adds one pickup and a later dropoff to that car, and nothing to
-  any other. No request drops anybody, changes anybody's first planned times or turns the clock
-  back. A pickup or a dropoff only leaves its plan once it's less than the doors' opening time away.
-- A retransmitted request gets the same answer and changes nothing, even after its id has been taken
-  again, and no answer is forgotten. Any other request whose id isn't free is `id_reused`, however
-  late it's sent again, and changes nothing either.
-- A used id is free just when `--reuse-ids-after-ms` is set, and the request's time is at least that
-  much later than its owner's. A request that finds its id free is a new one in all that's said
-  here. It gets the same answer, and leaves the same plans and totals, as with an id that was never
-  used. Unless it's `full`, it takes the id and counts toward the million.
-- The wait in an answer is the one in that car's plan, and the pickup isn't in the past.
-- A new request gets a car unless it makes no sense, its keypad wasn't set, it's too far ahead,
-  every car's plan is full, or a million have been answered. The reason that it's refused for is
-  true of it.
-- Once anybody has been given a car, the clock never jumps by more than the longest gap. A request
-  that's `no_such_keypad` or `too_far_ahead` changes neither the clock nor any car's plan.
-- Every plan leaves time for travel, doors, people and wheelchairs, and a party gets on as soon as
-  both it and the car are ready. Between its stops a car heads for the next one at the set speed,
-  and an idle one returns to the lobby or stays, as it's set to.
+- Every plan leaves time for travel, doors, people and wheelchairs. A party gets on as soon as it's
+  there, the car is ready and its turn in the plan has come. That turn may be after a party that's
+  still walking.
+- Between its stops a car heads for the next one at the set speed, and an idle one returns to the
+  lobby or stays, as it's set to.
 - Open doors stay open while somebody is still to get on at that stop. If the car is sent elsewhere
   instead, they don't start to close before the clock.
 - Each move in a plan takes everyone in the car toward their floor, and never past it.
-- A new request adds its party to the report's `people` once if it gets a car. If it makes no sense,
-  or is `no_such_keypad`, `too_far_ahead` or `busy`, it adds one to `refused` instead. No other
-  answer changes either figure.
-- Each ride that's read from a datagram is put to the dispatcher, unchanged. The text of its answer,
-  or of the report that was asked for, is what's sent back, once, to whoever asked.
+- No request cancels anybody's ride, or changes the times that their allowance counts from. A pickup
+  or a dropoff stays in its plan until it's less than the doors' opening time away.
 
-The proofs don't cover receiving a datagram, how a request or an answer is spelled in one, or the
-library that holds the state between requests.
+The answers:
+- A new request gets a car unless it makes no sense, its keypad wasn't set, it's too far ahead,
+  every car's plan is full, or a million have been answered. The reason that it's refused for is
+  true of it.
+- A new request that's given a car adds one pickup and a later dropoff to that car, and nothing to
+  any other. The wait that it's told is the one in that car's plan at that moment, and the pickup
+  isn't in the past.
+- A retransmitted request gets its first answer and changes nothing, even if its pickup has since
+  been delayed or its id taken again. No answer is forgotten while the server runs.
+- A request that's neither new nor a retransmission is `id_reused`, however late it's sent again,
+  and changes nothing.
+- A used id is free only with `--reuse-ids-after-ms`, and then exactly when the request's time is at
+  least that much later than the time of the request that last took it.
+- A request that finds its id free gets the same answer, and leaves the same plans and totals, as
+  with an id that was never used. Unless it's `full`, it takes the id and counts toward the million.
+- The clock never goes back, and once anybody has been given a car, it never jumps by more than the
+  longest gap. A request that's `no_such_keypad` or `too_far_ahead` changes neither the clock nor
+  any car's plan.
+- A new request that gets a car adds its party to the report's `people`, once. One that makes no
+  sense, or is `no_such_keypad`, `too_far_ahead` or `busy`, adds one to `refused`. Nothing else
+  changes either figure, so `malformed`, `id_reused` and `full` don't show in the report.
+- Each ride that's read from a datagram is handled once, just as it was read. Its answer, or the
+  report that was asked for, is sent once, to whoever asked.
+
+The proofs don't cover receiving a datagram, reading its text, writing a reply's text (including the
+car's letter), or the library that holds the state between requests.
 
 Only tested:
 - That the cheapest of the choices is taken, and the order of parties at a stop, including who may
