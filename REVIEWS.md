@@ -40,3 +40,43 @@ morning" is examples/morning.txt, whose `mean_wait` is 24598. Its sixth line has
 6. **A retransmission's wait may be out of date,** by up to the allowance. With `--cars 1`, after
    `ride a 0 10 15 1` and `ride b 0 0 12 1`, the first line again gets `assigned a A 17000`, though
    that pickup is now planned for 40000.
+
+## 2027-01-07, at 6311048: no bug found
+
+The last review looked at datagrams, ids and sizes, so this one looked at what the cars do, and at
+how a trial is run. Tried on the built server:
+- A separate model of the cars, doors, walks and search, written after reading the code. Every reply
+  and the totals matched on 2,100 small random towers, with basements, zero times, ties, keypads and
+  late requests, and on 200 busy mornings at the default settings.
+- The example morning with one setting changed in small steps, or one line left out.
+- Overloaded crowds with allowances from 0 to a day. The slowest was 15,000 parties on 26 cars, at
+  27 s in all and 26 ms for a reply.
+- 1.2 million reports, copies, malformed lines and reused ids, and 100,000 senders. Memory stayed at
+  2 MB.
+- replay.sh with the server paused or stopped midway, twice at once, and fed its own replies. It
+  gave the usual report, or exited with 1 and named the line.
+- Flags that are repeated, misplaced, negative or given units, and IPv6.
+
+### For the owner to decide
+The six above still stand. These are new, and the worst is first.
+
+7. **One morning's report can rank settings by luck.** A small change alters one choice, and then
+   many after it. The morning's `mean_wait` is 23661, 20670 and 24515 with `--floor-ms` at 1497,
+   1498 and 1499. With `--stop-penalty-ms` at 14000, 15000 and 16000 it's 21154, 25818 and 20826.
+   Leaving out one line gives from 21117 to 30808. Such swings are as large as the 4499 between
+   README.md's two placings of the keypads. Should it say to compare settings over many mornings?
+8. **A party can be passed by a later one that's going the other way.** With `--cars 1`,
+   `ride a 0 5 0 1` gets `assigned a A 9500`, and then `ride b 1000 5 6 1` gets `assigned b A 8500`.
+   So the car opens at floor 5 just when a was told, takes b up, and is back for a at 29500. With
+   six cars and trips between random floors, it happened 36 times in 20,000 requests. It's within
+   the allowance, and a line for each direction is fair, so I don't count it as a bug. But README.md
+   and NOTES.md only let a party be put ahead at a stop if it reaches the car first, and don't
+   mention direction. Should b wait its turn, or should they say so?
+9. **Wheelchair users wait about half as long again, and the report doesn't show it.** Over the 200
+   busy mornings, with no walks, parties with a wheelchair waited 28765 on average, and the others
+   19518. Nothing in the spec promises them equal waits. Should the report give theirs separately?
+10. **A recording that's out of order, or sent too fast, gives a wrong report with `refused=0`.**
+    These are two more ways into gaps 1 and 2. The morning's lines grouped by keypad, as when logs
+    are joined, give `mean_wait=255887`. And 1,000 requests sent without waiting for replies, which
+    replay.sh never does, overflowed the socket and counted 719 people of 1,608. Should README.md
+    say to sort by time, and to wait for each reply?
