@@ -217,6 +217,30 @@ test "a time with one digit too many is refused, and spoils nothing" {
   })
 }
 
+test "a time with one digit too few is refused, and spoils nothing" {
+  with_server([], () => {
+    expect ask("ride a 30600000 0 5 1") == "assigned a A 2000\n"
+    expect ask("ride b 3060000 0 9 1") == "refused b too_far_behind\n"
+    expect ask("ride c 30601000 0 5 1") == "assigned c A 2000\n"
+    expect ask("report")
+      == "totals people=2 mean_wait=2000 longest_wait=2000 mean_journey=19000"
+        + " longest_delay=1000 refused=1\n"
+  })
+}
+
+test "exactly the longest lag is allowed, and other mistakes are named before a time far behind" {
+  with_server([], () => {
+    expect ask("ride a 100000 0 5 1") == "assigned a A 2000\n"
+    expect ask("ride b 39999 0 5 1") == "refused b too_far_behind\n"
+    expect ask("ride c 40000 0 5 1") == "assigned c A 63000\n"
+    expect ask("ride d 0 5 5 1") == "refused d same_floor\n"
+    expect ask("ride e 0 0 5 1 @north") == "refused e no_such_keypad\n"
+    expect ask("report")
+      == "totals people=2 mean_wait=32500 longest_wait=63000 mean_journey=49500"
+        + " longest_delay=1000 refused=3\n"
+  })
+}
+
 test "exactly the longest gap is allowed, and a refusal stands once the clock has caught up" {
   with_server(["--longest-gap-ms", "60000"], () => {
     expect ask("ride a 0 0 5 1") == "assigned a A 2000\n"
