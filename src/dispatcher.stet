@@ -79,6 +79,18 @@ pub type Dispatcher {
     }
   }
 
+  // Nobody is given a car for a time that's more than the longest lag before the clock.
+  claim every method {
+    every id: Text {
+      every request: Request {
+        if answer_given(old self, id, request) is none
+            and answer_given(self, id, request) is some(:assigned(_, _)) {
+          request.time >= @bank.clock - @bank.tower.longest_lag_ms
+        }
+      }
+    }
+  }
+
 fn Dispatcher.visit_tables(edit self, edit visitor: Visitor) {
   @owners.visit(edit visitor)
   @former_owners.visit(edit visitor)

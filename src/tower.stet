@@ -7,10 +7,12 @@ pub type Places = Int where 1 <= it <= 200
 pub type CarCount = Int where 1 <= it <= 26
 pub type Weight = Int where 1 <= it <= 100
 
-// Every time is in milliseconds. A setting can be up to a day, and a gap as long as any recording.
+// Every time is in milliseconds. A setting can be up to a day, and a gap or a lag as long as any
+// recording.
 pub type Span = Int where 0 <= it <= 86_400_000
 pub type NonzeroSpan = Int where 1 <= it <= 86_400_000
 pub type Gap = Int where 1 <= it <= 1_000_000_000_000_000
+pub type Lag = Int where 0 <= it <= 1_000_000_000_000_000
 
 pub data Tower is cli.Cli {
   lowest_floor: Floor = 0,
@@ -30,6 +32,7 @@ pub data Tower is cli.Cli {
   wait_weight: Weight = 1,           // how many times as much waiting costs as riding
   stay_when_idle: Bool = false,      // leave an idle car where it is
   longest_gap_ms: Gap = 86_400_000,  // the most that a request's time may be ahead of the clock
+  longest_lag_ms: Lag = 60_000,      // the most that a request's time may be behind the clock
   reuse_ids_after_ms: Gap? = none,   // how much later a request's time must be to use an id again
 }
   where lowest_floor <= lobby <= highest_floor,
