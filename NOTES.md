@@ -18,8 +18,8 @@
 5. A plan can really be run: it leaves time for travel, doors, boarding and wheelchairs, and puts
    nothing new in the past.
 6. I'm never carried away from my destination.
-7. A request that's refused as too far ahead changes nobody's car or times, and the clock never
-   jumps by more than the longest gap once it has started.
+7. A request that's refused as too far ahead or behind changes nobody's car or times, and the clock
+   never jumps by more than the longest gap once it has started.
 8. I'm never planned to get on before I can have reached my car, whoever asks after me.
 9. With no keypads and no walk set, a request that names no keypad gets the reply that it would from
    a server that knew nothing of walks.
@@ -27,14 +27,16 @@
     that was never used.
 11. Without `--reuse-ids-after-ms`, an id is never free again, and every reply is the one from a
     server that knew nothing of that setting.
+12. Nobody is given a car for a time that's more than the longest lag before the clock. A
+    retransmission still gets its first answer, however far behind it is.
 
 ## Other rules
 - Boarding times, the cost of a choice and the report count people, and not places.
 - A wheelchair's extra time applies to getting off as well as on.
 - A party that needs more places than a car has is refused, and isn't split.
 - A party that shares a car doesn't make it pass a planned stop, even if that would be cheaper.
-- A request whose time is before the clock is planned from the clock. Its wait still counts from its
-  own time.
+- A request whose time is before the clock, but within the lag, is planned from the clock. Its wait
+  still counts from its own time.
 - A request that's refused as making no sense doesn't move the clock, or start it. One that's `busy`
   does move it.
 - A refusal is repeated just as a car is, so a corrected request needs an id that's free. Only
@@ -44,8 +46,9 @@
 - An id is free for a request whose time is at least `--reuse-ids-after-ms` later than that of the
   request that last took it. Times count as they were sent, even if they're `bad_time` or
   `too_far_ahead`, so a time that's mistyped far ahead takes its id and keeps it that much longer.
-- `no_such_keypad` is named after `party_too_large` and before `too_far_ahead`, and doesn't move or
-  start the clock. An `@` word that isn't last, or has no well-formed name, is `malformed`.
+- `no_such_keypad` is named after `party_too_large` and before `too_far_ahead` and `too_far_behind`,
+  and doesn't move or start the clock. An `@` word that isn't last, or has no well-formed name, is
+  `malformed`.
 - A datagram that's too long, or isn't one of the two commands, gets no reply.
 - A tie goes to the earliest letter, and then to the earliest place in that car's plan.
 - At a stop, people get off and then get on, each in the order that they asked, unless a party is

@@ -28,6 +28,7 @@ people and wheelchairs, and these.
 | `--wait-weight` | 1 | How many times as much waiting costs as riding |
 | `--stay-when-idle` | off | Leaves an idle car where it is. Otherwise it returns to the lobby |
 | `--longest-gap-ms` | 86400000, a day | The most that a request's time may be ahead of the clock |
+| `--longest-lag-ms` | 60000, a minute | The most that a request's time may be behind the clock. From 0 to 10^15 |
 | `--reuse-ids-after-ms` | never | How much later a request's time must be to use an id again. From 1 to 10^15 |
 | `--keypad NAME=MS` | none | The walk from a keypad to every car, or with `NAME=MS,MS,…` to each car from A on. Repeat it for each keypad |
 | `--walk-ms` | 0 | The walk for a request that names no keypad. Any walk can be up to a day |
@@ -127,15 +128,17 @@ Each datagram is one line of text, of up to 512 bytes. All times are in millisec
 | `bad_party`, `party_too_large` | The numbers of people and wheelchairs make no sense, or need more places than a car has |
 | `no_such_keypad` | No `--keypad` has that name |
 | `too_far_ahead` | The request makes sense, but its time is more than `--longest-gap-ms` after the clock |
+| `too_far_behind` | The request makes sense, but its time is more than `--longest-lag-ms` before the clock |
 | `id_reused` | A different request has this id, and it isn't free again |
 | `busy` | Every car's plan is full, at about 500 parties. Ask later, with a new id |
 | `full` | The server has answered a million requests, which take 190 to 260 MB. Restart it |
 
 The clock starts with the first request that's given a car. The server can't know which times are
-mistakes, so `too_far_ahead` has limits:
-- A wrong first time is still believed, and so is a wrong time within the gap. If it's ahead of the
-  real time, the requests after it show long waits, and are `busy` once the plans fill. If a first
-  time is more than the gap too early, they're all `too_far_ahead`. Either way, restart the server.
+mistakes, so `too_far_ahead` and `too_far_behind` have limits:
+- A wrong first time is still believed, and so is a wrong time within the lag or the gap.
+- After one that's ahead of the real time, those that follow may be `too_far_behind` until a
+  restart, and any that are within the lag show long waits. If a first time is more than the gap too
+  early, they're all `too_far_ahead`. Either way, restart the server.
 - A recording with a real pause that's longer than the gap needs a higher setting. A refusal doesn't
   move the clock, so everything after the pause would be refused.
 
@@ -162,9 +165,10 @@ The plans:
   or a dropoff stays in its plan until it's less than the doors' opening time away.
 
 The answers:
-- A new request gets a car unless it makes no sense, its keypad wasn't set, it's too far ahead,
-  every car's plan is full, or a million have been answered. The reason that it's refused for is
-  true of it.
+- A new request gets a car unless it makes no sense, its keypad wasn't set, it's too far ahead or
+  behind, every car's plan is full, or a million have been answered. The reason that it's refused
+  for is true of it.
+- No new request is given a car for a time that's more than the longest lag before the clock.
 - A new request that's given a car adds one pickup and a later dropoff to that car, and nothing to
   any other. The wait that it's told is the one in that car's plan at that moment, and the pickup
   isn't in the past.
@@ -177,11 +181,12 @@ The answers:
 - A request that finds its id free gets the same answer, and leaves the same plans and totals, as
   with an id that was never used. Unless it's `full`, it takes the id and counts toward the million.
 - The clock never goes back, and once anybody has been given a car, it never jumps by more than the
-  longest gap. A request that's `no_such_keypad` or `too_far_ahead` changes neither the clock nor
-  any car's plan.
+  longest gap. A request that's `no_such_keypad`, `too_far_ahead` or `too_far_behind` changes
+  neither the clock nor any car's plan.
 - A new request that gets a car adds its party to the report's `people`, once. One that makes no
-  sense, or is `no_such_keypad`, `too_far_ahead` or `busy`, adds one to `refused`. Nothing else
-  changes either figure, so `malformed`, `id_reused` and `full` don't show in the report.
+  sense, or is `no_such_keypad`, `too_far_ahead`, `too_far_behind` or `busy`, adds one to `refused`.
+  Nothing else changes either figure, so `malformed`, `id_reused` and `full` don't show in the
+  report.
 - Each ride that's read from a datagram is handled once, just as it was read. Its answer, or the
   report that was asked for, is sent once, to whoever asked.
 
@@ -201,7 +206,7 @@ Only tested:
 - The text of the datagrams, that the flags become the settings, and that the cars start empty at
   the lobby. Random crowds and settings go through main, and are compared with the same model.
 - The socket, including keypads that ask at once, and datagrams that are empty or too long.
-- That a bad keypad, or a gap, a time for reusing ids, a wheelchair's places, a walk or its
+- That a bad keypad, or a gap, a lag, a time for reusing ids, a wheelchair's places, a walk or its
   percentage out of range, stops the server from starting.
 - The built server at its limits: 26 full plans, one car's slowest searches, and a million requests,
   with an id each or all with the same one.

@@ -27,6 +27,8 @@ pub fn Bank.is_too_far_ahead(self, time: Time) -> Bool {
   @has_started and time - @clock > @tower.longest_gap_ms
 }
 
+pub fn Bank.is_too_far_behind(self, time: Time) -> Bool { @clock - time > @tower.longest_lag_ms }
+
 // The first `done` steps of `was` were due by `clock`, and `now` starts where the car has got to
 // since the last of them.
 pub spec fn has_done(was: Car, now: Car, done: Int, clock: Int) -> Bool {

@@ -19,6 +19,7 @@ pub type Answer =
   | flawed(Flaw)
   | no_such_keypad
   | too_far_ahead
+  | too_far_behind
   | busy
   | id_reused
   | full
@@ -130,8 +131,8 @@ spec fn gains_party(
   }
 }
 
-// All that a new request may do to the cars. One that makes sense and isn't too far ahead moves the
-// clock on to its time, and adds its party to the car that the answer names, if there is one.
+// All that a new request may do to the cars. One that makes sense and is near enough to the clock
+// moves it on to its time, and adds its party to the car that the answer names, if there is one.
 spec fn carries_out(
   walking: Walking,
   was: Bank,
@@ -166,12 +167,15 @@ spec fn is_fair(walking: Walking, was: Bank, now: Bank, request: Request, answer
   is_flawless = makes_sense(request, was.tower)
   is_sensible = is_flawless and knows_keypad(walking, request)
   is_within_gap = not was.has_started or request.time <= was.clock + was.tower.longest_gap_ms
+  is_within_lag = request.time >= was.clock - was.tower.longest_lag_ms
+  is_servable = is_sensible and is_within_gap and is_within_lag
   match answer {
-    :assigned(_, _) => is_sensible and is_within_gap
+    :assigned(_, _) => is_servable
     :flawed(flaw) => has_flaw(request, was.tower, flaw)
     :no_such_keypad => is_flawless and not knows_keypad(walking, request)
     :too_far_ahead => is_sensible and not is_within_gap
-    :busy => is_sensible and is_within_gap and every car in now.cars { car.is_full() }
+    :too_far_behind => is_sensible and not is_within_lag
+    :busy => is_servable and every car in now.cars { car.is_full() }
     :id_reused | :full => false
   }
 }
@@ -255,7 +259,7 @@ pub fn Dispatcher.answer(edit self, id: Str, request: Request) -> Answer {
     more_refused = @refused - old @refused
     match result {
       :assigned(_, _) => more_people == request.people and more_refused == 0
-      :flawed(_) | :no_such_keypad | :too_far_ahead | :busy =>
+      :flawed(_) | :no_such_keypad | :too_far_ahead | :too_far_behind | :busy =>
         more_people == 0 and more_refused == 1
       :id_reused | :full => more_people == 0 and more_refused == 0
     }
@@ -307,6 +311,7 @@ fn decide(edit bank: Bank, edit done: Tally, walking: Walking, request: Request)
   trip = request.to_trip(bank.tower) catch flaw { return :flawed(flaw) }
   walks = walking.to_cars(request, bank.tower.cars) else return :no_such_keypad
   if bank.is_too_far_ahead(trip.time) { return :too_far_ahead }
+  if bank.is_too_far_behind(trip.time) { return :too_far_behind }
   done.add(bank.advance(trip.time))
   chosen = bank.assign(trip, walks) else return :busy
   :assigned(chosen.car, chosen.wait)

@@ -4,7 +4,11 @@ import ./helpers { small }
 import ./model { Model }
 import ./protocol { answer_text, report_text }
 
-fn with_one_car() -> Dispatcher { Dispatcher { bank: Bank(Tower { ..small, cars: 1 }) } }
+fn with_one_car(tower: Tower = small) -> Dispatcher {
+  Dispatcher { bank: Bank(Tower { ..tower, cars: 1 }) }
+}
+
+const any_lag = Tower { ..small, longest_lag_ms: 1_000_000_000_000_000 }
 
 test "a full plan refuses a party, and a late copy of its request can't add it" {
   var dispatcher = with_one_car()
@@ -29,7 +33,7 @@ test "a request that makes no sense doesn't move the clock" {
 }
 
 test "a request from long before the clock waits its turn behind those in the plan" {
-  var dispatcher = with_one_car()
+  var dispatcher = with_one_car(any_lag)
   request = Request { time: 3_600_000, from: 0, to: 3, people: 4 }
   expect dispatcher.answer("now", request) == :assigned(0, 200)
 
@@ -38,8 +42,15 @@ test "a request from long before the clock waits its turn behind those in the pl
   expect dispatcher.report().tally.people == 8
 }
 
-test "a first time that's far ahead is believed, so no plan moves on, and they fill up" {
+test "a first time that's far ahead is believed, so those that follow are too far behind" {
   var dispatcher = with_one_car()
+  request = Request { time: 306_000_000, from: 0, to: 3, people: 4 }
+  expect dispatcher.answer("mistyped", request) == :assigned(0, 200)
+  expect dispatcher.answer("next", Request { ..request, time: 30_610_000 }) == :too_far_behind
+}
+
+test "if any lag is allowed, no plan moves on after a first time that's far ahead, and they fill" {
+  var dispatcher = with_one_car(any_lag)
   request = Request { time: 306_000_000, from: 0, to: 3, people: 4 }
   expect dispatcher.answer("mistyped", request) == :assigned(0, 200)
 

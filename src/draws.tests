@@ -26,6 +26,7 @@ pub fn random_tower(edit rng: random.Rng) -> Tower {
     wait_weight: pick(edit rng, [1, 3]),
     stay_when_idle: rng.below(2) == 0,
     longest_gap_ms: pick(edit rng, [40, 700_000, 86_400_000, 10.pow(15), 10.pow(15)]),
+    longest_lag_ms: pick(edit rng, [0, 6, 60_000, 700_000, 10.pow(15), 10.pow(15)]),
     reuse_ids_after_ms: Gap.of(pick(edit rng, [0, 0, 1, 5, 40, 10.pow(15)])),  // 0 leaves it unset
   }
 }
@@ -103,14 +104,15 @@ pub fn line_for(ask: Ask) -> Text {
 // Changes the keypad or moves one of the numbers, often to where it makes no sense.
 fn altered(edit rng: random.Rng, tower: Tower, request: Request) -> Request {
   change = pick(edit rng, [-8, -1, 1, 8])
-  match rng.below(9) {
+  match rng.below(10) {
     0 => Request { ..request, time: request.time + change }
     1 => Request { ..request, time: pick(edit rng, [-1, 1_000_000_000_000_001]) }
     2 => Request { ..request, from: request.from + change }
     3 => Request { ..request, to: request.to + change }
     4 => Request { ..request, people: request.people + change }
     5 => Request { ..request, time: request.time + tower.longest_gap_ms + rng.below(2) }
-    6 | 7 => Request { ..request, keypad: keypad_names.get(rng.below(keypad_names.size + 1)) }
+    6 => Request { ..request, time: request.time - tower.longest_lag_ms - rng.below(2) }
+    7 | 8 => Request { ..request, keypad: keypad_names.get(rng.below(keypad_names.size + 1)) }
     else => Request { ..request, wheelchairs: request.wheelchairs + change }
   }
 }

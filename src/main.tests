@@ -268,6 +268,13 @@ test "the highest setting for the gap lets the first time there is be followed b
   })
 }
 
+test "the highest setting for the lag lets the last time there is be followed by the first" {
+  with_server(["--longest-lag-ms", "1000000000000000"], () => {
+    expect ask("ride a 1000000000000000 0 5 1") == "assigned a A 2000\n"
+    expect ask("ride b 0 0 5 1") == "assigned b A 1000000000003000\n"
+  })
+}
+
 test "a party that needs more places than a car has is too large" {
   with_server([], () => {
     expect ask("ride a 0 0 5 16 16") == "refused a party_too_large\n"
@@ -469,7 +476,8 @@ fn flags_for(tower: Tower, walking: Walking) -> List<Text> {
     --door-close-ms {tower.door_close_ms} --person-ms {tower.person_ms}
     --wheelchair-ms {tower.wheelchair_ms} --allowance-ms {tower.allowance_ms}
     --stop-penalty-ms {tower.stop_penalty_ms} --wait-weight {tower.wait_weight}
-    --longest-gap-ms {tower.longest_gap_ms} --wheelchair-places {tower.wheelchair_places}
+    --longest-gap-ms {tower.longest_gap_ms} --longest-lag-ms {tower.longest_lag_ms}
+    --wheelchair-places {tower.wheelchair_places}
     {if tower.stay_when_idle { "--stay-when-idle" } else { "" }}
     {if tower.reuse_ids_after_ms is some(gap) { "--reuse-ids-after-ms {gap}" } else { "" }}
     --walk-ms {walking.walk_ms} --wheelchair-walk-percent {walking.wheelchair_walk_percent}

@@ -49,6 +49,10 @@ fn Model.first_reply(edit self, ask: Ask) -> Text {
     return "refused {ask.id} too_far_ahead\n"
   }
 
+  if has_clock and time + @bank.tower.longest_lag_ms < @bank.clock {
+    return "refused {ask.id} too_far_behind\n"
+  }
+
   plans = @bank.cars.map(car => copy car.route.steps)
   _ = @bank.advance(time)
   for i, plan in plans {

@@ -45,6 +45,7 @@ pub fn answer_text(id: Str, answer: Answer) -> Text {
     :flawed(flaw) => refusal_text(id, flaw.name)
     :no_such_keypad => refusal_text(id, "no_such_keypad")
     :too_far_ahead => refusal_text(id, "too_far_ahead")
+    :too_far_behind => refusal_text(id, "too_far_behind")
     :busy => refusal_text(id, "busy")
     :id_reused => refusal_text(id, "id_reused")
     :full => refusal_text(id, "full")

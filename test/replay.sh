@@ -40,6 +40,15 @@ for end in $'\n' $'\r\n'; do
   done
 done
 
+# The sixth request has lost the last digit of its time, and it alone is refused.
+restart_server
+sed '6s/30610319/3061031/' "$examples/morning.txt" | "$examples/replay.sh" 127.0.0.1 "$PORT" > trial
+{
+  echo "refused east-4 too_far_behind"
+  echo "totals people=272 mean_wait=23081 longest_wait=69036 mean_journey=59194" \
+    "longest_delay=30000 refused=1"
+} | cmp - <(grep -v '^assigned ' trial)
+
 # README.md's trials with two entrances.
 try_keypads() {
   restart_server --keypad "east=$1" --keypad "west=$2"

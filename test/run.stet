@@ -63,7 +63,10 @@ fn main() {
     socket => search_longest_sweep(socket),
   )
   with_server(
-    ["--cars", "1", "--capacity", "200", "--allowance-ms", "86400000", "--keypad", "far=86400000"],
+    [
+      "--cars", "1", "--capacity", "200", "--allowance-ms", "86400000", "--keypad", "far=86400000",
+      "--longest-lag-ms", "500000",
+    ],
     socket => search_every_place(socket),
   )
   with_server([], socket => fill_memory(socket))

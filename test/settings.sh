@@ -13,6 +13,8 @@ expect_rejected --wheelchair-places 0
 expect_rejected --wheelchair-places 201
 expect_rejected --longest-gap-ms 0
 expect_rejected --longest-gap-ms 1000000000000001
+expect_rejected --longest-lag-ms -1
+expect_rejected --longest-lag-ms 1000000000000001
 expect_rejected --reuse-ids-after-ms 0
 expect_rejected --reuse-ids-after-ms 1000000000000001
 expect_rejected --walk-ms -1
