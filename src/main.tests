@@ -341,6 +341,20 @@ test "the report counts each person once, whether their ride is planned or over"
   })
 }
 
+test "the report counts each reply that skips a request, but not a retransmission" {
+  with_server([], () => {
+    expect ask("ride a 0 0 5 1") == "assigned a A 2000\n"
+    expect ask("ride a 1000 0 7 1") == "refused a id_reused\n"
+    expect ask("ride a 1000 0 7 1") == "refused a id_reused\n"
+    expect ask("ride b 1000 0") == "refused b malformed\n"
+    expect ask("ride") == "refused ? malformed\n"
+    expect ask("ride a 0 0 5 1") == "assigned a A 2000\n"
+    expect ask("report")
+      == "totals people=1 mean_wait=2000 longest_wait=2000 mean_journey=18000"
+        + " longest_delay=0 refused=0 skipped=4\n"
+  })
+}
+
 test "a walk decides the wait, unless it's over before the car comes" {
   with_server(["--walk-ms", "8000"], () => {
     expect ask("ride a 0 0 5 1") == "assigned a A 8000\n"
