@@ -515,6 +515,38 @@ test "with any settings, a random crowd gets the model's replies and report" (se
   })
 }
 
+// Returns 0 for a figure that the report doesn't have.
+fn figure(report: Str, name: Str) -> Int {
+  report.words().filter_map(word => (try word.strip_prefix("{name}=")).to_int()).sum()
+}
+
+// It goes by the replies alone, so it covers any reason, wherever in the server that's given.
+test "every refusal shows in the report, unless it only repeats one that did" (seed: u64) {
+  var rng = random.new(seed)
+  tower = random_tower(edit rng)
+  walking = random_walking(edit rng, tower)
+  var lines = random_asks(edit rng, tower, walking).map(next => line_for(next))
+  for _ in 0..8 {
+    line = copy lines[rng.below(lines.size)]
+    cut_short = line.first_bytes(line.size - rng.below(min(line.size, 20) + 1))
+    for _ in 0..=rng.below(2) { lines.insert(rng.below(lines.size), cut_short) }
+  }
+
+  with_server(flags_for(tower, walking), () => {
+    var refused = Set<protocol.Command?>(), skipped = 0
+    for line in lines {
+      match ask(line).words().list() {
+        ["refused", _, "malformed" | "id_reused" | "full"] => skipped += 1
+        ["refused", _, _] => _ = refused.add(protocol.parse(line))
+        else => {}
+      }
+    }
+
+    report = ask("report")
+    expect (figure(report, "refused"), figure(report, "skipped")) == (refused.size, skipped)
+  })
+}
+
 test "a datagram that isn't a command, or is too long, gets no reply" {
   with_server([], () => {
     expect ask("refused a malformed\n") == ""
