@@ -29,6 +29,7 @@
     server that knew nothing of that setting.
 12. Nobody is given a car for a time that's more than the longest lag before the clock. A
     retransmission still gets its first answer, however far behind it is.
+13. Every refusal shows in the report, under `refused` or `skipped`.
 
 ## Other rules
 - Boarding times, the cost of a choice and the report count people, and not places.
@@ -62,4 +63,4 @@
 - A pickup or a dropoff can't be put off or passed once it's less than the doors' opening time away,
   even at doors that are held open.
 - The report counts people and not parties, rounds its means down, and takes unfinished rides as
-  they're now planned. Its `refused` counts requests, apart from `malformed`, `id_reused` and `full`.
+  they're now planned. Its `refused` counts requests, and its `skipped` counts replies.

@@ -13,7 +13,7 @@ Then replay a recording from another terminal. This one is made up:
 
     $ examples/replay.sh 127.0.0.1 9000 < examples/morning.txt | tail -2
     assigned floor9-2 D 6247
-    totals people=273 mean_wait=24598 longest_wait=84303 mean_journey=60853 longest_delay=30000 refused=0
+    totals people=273 mean_wait=24598 longest_wait=84303 mean_journey=60853 longest_delay=30000 refused=0 skipped=0
 
 To try other settings, stop the server and start it again. It keeps nothing between runs.
 `tmp/main serve --help` lists the settings: the floors, the cars, the times for travel, doors,
@@ -59,7 +59,7 @@ example morning stands in for two days:
         awk -v day=$day '$1 == "ride" { $3 = sprintf("%.0f", $3 + day * 86400000) } { print }' \
           examples/morning.txt
       done | examples/replay.sh 127.0.0.1 9000 | tail -1
-    totals people=546 mean_wait=24598 longest_wait=84303 mean_journey=60853 longest_delay=30000 refused=0
+    totals people=546 mean_wait=24598 longest_wait=84303 mean_journey=60853 longest_delay=30000 refused=0 skipped=0
 
 If a day is skipped, as over a weekend, raise `--longest-gap-ms` too, or all that follows is
 `too_far_ahead`. 604800000 allows a week.
@@ -86,7 +86,7 @@ The example morning's ids say where each lobby party asked, so add that to its r
 
     $ sed -E 's/^ride (east|west)-.*/& @\1/' examples/morning.txt |
         examples/replay.sh 127.0.0.1 9000 | tail -1
-    totals people=273 mean_wait=32195 longest_wait=86036 mean_journey=68485 longest_delay=30000 refused=0
+    totals people=273 mean_wait=32195 longest_wait=86036 mean_journey=68485 longest_delay=30000 refused=0 skipped=0
 
 With the keypads moved to five seconds from every car, by `--keypad east=5000 --keypad west=5000`,
 the mean wait is 27696.
@@ -109,7 +109,7 @@ Each datagram is one line of text, of up to 512 bytes. All times are in millisec
 | Request | Reply |
 |-|-|
 | `ride ID TIME FROM TO PEOPLE [WHEELCHAIRS] [@NAME]` | `assigned ID CAR WAIT` or `refused ID REASON` |
-| `report` | `totals people=… mean_wait=… longest_wait=… mean_journey=… longest_delay=… refused=…` |
+| `report` | `totals people=… mean_wait=… longest_wait=… mean_journey=… longest_delay=… refused=… skipped=…` |
 
 - ID is unique to the request, unless `--reuse-ids-after-ms` has freed it. It has up to 64 letters,
   digits and `-_.:`. A keypad that hears nothing sends the same line again.
@@ -120,6 +120,9 @@ Each datagram is one line of text, of up to 512 bytes. All times are in millisec
   used from any floor.
 - WAIT is from TIME until the party starts to get on, so it includes the walk. A journey lasts until
   it starts to get off, and a delay is how much later than first planned it does either.
+- `skipped` counts each reply that's `malformed`, `id_reused` or `full`, even to a line that's sent
+  again. `refused` counts each request that's refused for any other reason, once. A datagram that
+  gets no reply is in neither.
 
 | Reason | Meaning |
 |-|-|
@@ -175,7 +178,7 @@ The answers:
 - A retransmitted request gets its first answer and changes nothing, even if its pickup has since
   been delayed or its id taken again. No answer is forgotten while the server runs.
 - A request that's neither new nor a retransmission is `id_reused`, however late it's sent again,
-  and changes nothing.
+  and changes nothing but `skipped`.
 - A used id is free only with `--reuse-ids-after-ms`, and then exactly when the request's time is at
   least that much later than the time of the request that last took it.
 - A request that finds its id free gets the same answer, and leaves the same plans and totals, as
@@ -185,8 +188,9 @@ The answers:
   neither the clock nor any car's plan.
 - A new request that gets a car adds its party to the report's `people`, once. One that makes no
   sense, or is `no_such_keypad`, `too_far_ahead`, `too_far_behind` or `busy`, adds one to `refused`.
-  Nothing else changes either figure, so `malformed`, `id_reused` and `full` don't show in the
-  report.
+  Nothing else changes either figure.
+- Each answer that's `id_reused` or `full` adds one to `skipped` and changes nothing else, and no
+  other answer to a ride adds to it. A `malformed` line is counted there too.
 - Each ride that's read from a datagram is handled once, just as it was read. Its answer, or the
   report that was asked for, is sent once, to whoever asked.
 
@@ -203,6 +207,8 @@ Only tested:
   without `--reuse-ids-after-ms`.
 - The report's waits, journeys and delays, and which flaw is named when there are several. Random
   crowds with retransmissions, mistakes, late requests and full plans are compared with a model.
+- That a `malformed` line counts just once, and changes nothing else. The report's `refused` and
+  `skipped` are compared with a count of the replies that random crowds get.
 - The text of the datagrams, that the flags become the settings, and that the cars start empty at
   the lobby. Random crowds and settings go through main, and are compared with the same model.
 - The socket, including keypads that ask at once, and datagrams that are empty or too long.

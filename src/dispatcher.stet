@@ -33,8 +33,16 @@ pub type Dispatcher {
   former_owners: Table<(Text, Request), Answer> = Table(),  // those that took it before
   done: Tally = Tally.new(),  // the steps that have left the cars' plans
   refused: Int = 0,
+  skipped: Int = 0,  // the replies that were `malformed`, `id_reused` or `full`
 }
   claim @owners.size() + @former_owners.size() <= max_requests
+
+  // A request that's skipped isn't remembered, so it counts again if it's sent again.
+  claim every id: Text {
+    every request: Request {
+      answer_given(self, id, request) is not some(:id_reused | :full)
+    }
+  }
 
   // Each of an id's owners has a later time than those before it, so none can own it twice.
   claim every id: Text {
@@ -204,6 +212,10 @@ spec fn is_id_reused(dispatcher: Dispatcher, id: Str, request: Request) -> Bool 
   not finds_id_free(dispatcher, id, request) and answer_given(dispatcher, id, request) is none
 }
 
+spec fn only_skips(was: Dispatcher, now: Dispatcher) -> Bool {
+  now.skipped == was.skipped + 1 and identical(Dispatcher { ..now, skipped: was.skipped }, was)
+}
+
 pub fn Dispatcher.answer(edit self, id: Str, request: Request) -> Answer {
   spec is_new = finds_id_free(old self, id, request)
 
@@ -215,10 +227,15 @@ pub fn Dispatcher.answer(edit self, id: Str, request: Request) -> Answer {
   // Any other request whose id isn't free is refused.
   claim if is_id_reused(old self, id, request) { result is :id_reused }
 
-  // Every request that reaches the cars is remembered, owns its id and counts toward the million.
-  claim if not is_new or result is :full {
-    identical(self, old self)
+  // Each `id_reused` or `full` counts as skipped, and changes nothing else. No other answer counts.
+  claim if result is :id_reused | :full {
+    only_skips(old self, self)
   } else {
+    @skipped == old @skipped
+  }
+
+  // Every request that reaches the cars is remembered, owns its id and counts toward the million.
+  claim if is_new and result is not :full {
     @owners.get(id) == Exchange { request, answer: result }
       and request_count(self) == request_count(old self) + 1
   }
@@ -268,16 +285,29 @@ pub fn Dispatcher.answer(edit self, id: Str, request: Request) -> Answer {
   if @owners.get(id) is some(owner) {
     if owner.request == request { return owner.answer }
     if not is_free_again(@bank.tower, owner.request, request) {
-      return @former_owners.get((id, request)) else :id_reused
+      if @former_owners.get((id, request)) is some(answer) { return answer }
+      @skip()
+      return :id_reused
     }
   }
 
-  if @owners.size() + @former_owners.size() >= max_requests { return :full }
+  if @owners.size() + @former_owners.size() >= max_requests {
+    @skip()
+    return :full
+  }
+
   answer = decide(edit @bank, edit @done, @walking.value, request)
   if answer is not :assigned(_, _) { @refused += 1 }
   if @owners.get(id) is some(owner) { @former_owners.put((id, owner.request), owner.answer) }
   @owners.put(id, Exchange { request, answer })
   answer
+}
+
+// Counts a line that's refused without being remembered.
+pub fn Dispatcher.skip(edit self) {
+  claim only_skips(old self, self)
+
+  @skipped += 1
 }
 
 // A free id is as good as one that was never used: the answer, the plans and the totals are the
@@ -294,7 +324,8 @@ pub fn free_id_is_like_new(
 
   var reused = dispatcher, fresh = dispatcher
   reused.answer(id, request) == fresh.answer(unused_id, request)
-    and (reused.bank, reused.done, reused.refused) == (fresh.bank, fresh.done, fresh.refused)
+    and (reused.bank, reused.done) == (fresh.bank, fresh.done)
+    and (reused.refused, reused.skipped) == (fresh.refused, fresh.skipped)
 }
 
 // Neither time has been checked, so their difference may not fit in an Int.
@@ -317,14 +348,15 @@ fn decide(edit bank: Bank, edit done: Tally, walking: Walking, request: Request)
   :assigned(chosen.car, chosen.wait)
 }
 
-pub data Report { tally: Tally, refused: Int }
+pub data Report { tally: Tally, refused: Int, skipped: Int }
 
 // Covers every party so far. Those who are still waiting or riding count as they're now planned.
 pub fn Dispatcher.report(self) -> Report {
-  claim result.tally.people == head_count(@bank, @done) and result.refused == @refused
+  claim result.tally.people == head_count(@bank, @done)
+  claim result.refused == @refused and result.skipped == @skipped
 
   var tally = @done
   for car in @bank.cars { tally.add(car.route.steps) }
 
-  Report { tally, refused: @refused }
+  Report { tally, refused: @refused, skipped: @skipped }
 }

@@ -41,8 +41,10 @@ fn next_datagram(socket: net.Socket) -> tasks.Next<Datagram> {
 }
 
 fn run_command(command: Command) -> Text {
-  // A ride is put to the dispatcher once, just as it was read, and nothing else is.
-  claim shared_state.change.calls.size == if command is :ride(_, _) { 1 } else { 0 }
+  // A ride is put to the dispatcher once, just as it was read, a malformed line is counted, and
+  // nothing else changes the state.
+  claim shared_state.change.calls.size == if command is :report { 0 } else { 1 }
+  claim if command is :malformed(_) { Dispatcher.skip called }
   claim before Dispatcher.answer(_, id, request) {
     command is :ride(sent_id, sent) and id == sent_id and request == sent
   }
@@ -62,7 +64,10 @@ fn run_command(command: Command) -> Text {
       protocol.answer_text(id, answer)
     }
     :report => protocol.report_text(shared_state.read(Shared, state => state.report()))
-    :malformed(id) => protocol.refusal_text(id, "malformed")
+    :malformed(id) => {
+      shared_state.change(Shared, (state, _) => state.skip())
+      protocol.refusal_text(id, "malformed")
+    }
   }
 }
 

@@ -97,7 +97,7 @@ test "an id is free at exactly the set time, which then counts from its new owne
     expect ask("ride a 120000 0 9 1") == "assigned a A 2000\n"
     expect ask("report")
       == "totals people=4 mean_wait=2000 longest_wait=2000 mean_journey=21500"
-        + " longest_delay=0 refused=0\n"
+        + " longest_delay=0 refused=0 skipped=2\n"
   })
 }
 
@@ -118,7 +118,7 @@ test "a refused request takes its id, and a malformed line doesn't" {
     expect ask("ride a 120000 0 5 1") == "assigned a A 2000\n"
     expect ask("report")
       == "totals people=1 mean_wait=2000 longest_wait=2000 mean_journey=18000"
-        + " longest_delay=0 refused=2\n"
+        + " longest_delay=0 refused=2 skipped=3\n"
   })
 }
 
@@ -131,7 +131,7 @@ test "the two times decide whether an id is free, and not the clock" {
     expect ask("ride a 60000 0 5 1") == "assigned a A 43000\n"
     expect ask("report")
       == "totals people=3 mean_wait=15666 longest_wait=43000 mean_journey=32333"
-        + " longest_delay=1000 refused=0\n"
+        + " longest_delay=1000 refused=0 skipped=2\n"
   })
 }
 
@@ -141,7 +141,7 @@ test "two parties with one id both ride, though the first hasn't left the lobby"
     expect ask("ride a 1000 0 9 1") == "assigned a A 2000\n"
     expect ask("report")
       == "totals people=2 mean_wait=2000 longest_wait=2000 mean_journey=25750"
-        + " longest_delay=1000 refused=0\n"
+        + " longest_delay=1000 refused=0 skipped=0\n"
   })
 }
 
@@ -160,7 +160,7 @@ test "a late copy of a request gets the same answer, however often its id has be
     expect ask("ride a 179999 0 5 1") == "refused a id_reused\n"
     expect ask("report")
       == "totals people=3 mean_wait=3500 longest_wait=6500 mean_journey=20666"
-        + " longest_delay=0 refused=1\n"
+        + " longest_delay=0 refused=1 skipped=4\n"
   })
 }
 
@@ -213,7 +213,7 @@ test "a time with one digit too many is refused, and spoils nothing" {
     expect ask("ride c 30601000 0 5 1") == "assigned c A 2000\n"
     expect ask("report")
       == "totals people=2 mean_wait=2000 longest_wait=2000 mean_journey=19000"
-        + " longest_delay=1000 refused=1\n"
+        + " longest_delay=1000 refused=1 skipped=0\n"
   })
 }
 
@@ -224,7 +224,7 @@ test "a time with one digit too few is refused, and spoils nothing" {
     expect ask("ride c 30601000 0 5 1") == "assigned c A 2000\n"
     expect ask("report")
       == "totals people=2 mean_wait=2000 longest_wait=2000 mean_journey=19000"
-        + " longest_delay=1000 refused=1\n"
+        + " longest_delay=1000 refused=1 skipped=0\n"
   })
 }
 
@@ -237,7 +237,7 @@ test "exactly the longest lag is allowed, and other mistakes are named before a 
     expect ask("ride e 0 0 5 1 @north") == "refused e no_such_keypad\n"
     expect ask("report")
       == "totals people=2 mean_wait=32500 longest_wait=63000 mean_journey=49500"
-        + " longest_delay=1000 refused=3\n"
+        + " longest_delay=1000 refused=3 skipped=0\n"
   })
 }
 
@@ -283,7 +283,7 @@ test "a party that needs more places than a car has is too large" {
     expect ask("ride d 0 0 5 1") == "assigned d B 2000\n"
     expect ask("report")
       == "totals people=7 mean_wait=2000 longest_wait=2000 mean_journey=48000"
-        + " longest_delay=0 refused=2\n"
+        + " longest_delay=0 refused=2 skipped=0\n"
 
     most = Int.max_value()
     expect ask("ride e 0 0 5 {most} {most}") == "refused e party_too_large\n"
@@ -297,7 +297,7 @@ test "a wheelchair user and one other fill a car for four" {
     expect ask("ride c 0 0 5 1") == "assigned c A 48000\n"
     expect ask("report")
       == "totals people=3 mean_wait=19666 longest_wait=48000 mean_journey=40333"
-        + " longest_delay=1000 refused=0\n"
+        + " longest_delay=1000 refused=0 skipped=0\n"
   })
 }
 
@@ -319,7 +319,8 @@ test "room is kept for a wheelchair user who gets on at a later stop" {
 test "the report counts each person once, whether their ride is planned or over" {
   with_server(["--cars", "1"], () => {
     expect ask("report")
-      == "totals people=0 mean_wait=0 longest_wait=0 mean_journey=0 longest_delay=0 refused=0\n"
+      == "totals people=0 mean_wait=0 longest_wait=0 mean_journey=0"
+        + " longest_delay=0 refused=0 skipped=0\n"
 
     // The second party puts the first one's arrival back from 25.5 s to 39 s, and arrives at 21 s.
     for _ in 0..2 {
@@ -330,13 +331,13 @@ test "the report counts each person once, whether their ride is planned or over"
 
     expect ask("report")
       == "totals people=4 mean_wait=2750 longest_wait=3000 mean_journey=25500"
-        + " longest_delay=13500 refused=1\n"
+        + " longest_delay=13500 refused=1 skipped=0\n"
 
     expect ask("ride d 900000 0 10 1") == "assigned d A 2000\n"
     totals = ask("report")
     expect totals
       == "totals people=5 mean_wait=2600 longest_wait=3000 mean_journey=25500"
-        + " longest_delay=13500 refused=1\n"
+        + " longest_delay=13500 refused=1 skipped=0\n"
     expect ask(totals) == ""
   })
 }
@@ -355,13 +356,21 @@ test "the report counts each reply that skips a request, but not a retransmissio
   })
 }
 
+test "keypads that send the same bad lines at once are each counted" {
+  with_server([], () => {
+    lines = ["ride a 0 0 5 1", "ride a 0 0 6 1", "ride a"]
+    _ = simulate(only: [], () => tasks.map_index(6, i => ask(lines[i % 3], keypad: "keypad-{i}")))
+    expect ask("report").ends_with(" refused=0 skipped=4\n")
+  })
+}
+
 test "a walk decides the wait, unless it's over before the car comes" {
   with_server(["--walk-ms", "8000"], () => {
     expect ask("ride a 0 0 5 1") == "assigned a A 8000\n"
     expect ask("ride b 100000 20 0 1") == "assigned b A 32000\n"
     expect ask("report")
       == "totals people=2 mean_wait=20000 longest_wait=32000 mean_journey=47250"
-        + " longest_delay=0 refused=0\n"
+        + " longest_delay=0 refused=0 skipped=0\n"
   })
 }
 
@@ -381,7 +390,7 @@ test "the nearer car wins, and the keypad is part of the request" {
     expect ask("ride f 0 0 5 1 @") == "refused f malformed\n"
     expect ask("report")
       == "totals people=2 mean_wait=4000 longest_wait=4000 mean_journey=25250"
-        + " longest_delay=0 refused=3\n"
+        + " longest_delay=0 refused=3 skipped=4\n"
   })
 }
 
@@ -415,7 +424,7 @@ test "a car is held for exactly the allowance" {
     expect ask("ride b 0 0 5 1 @far") == "assigned b A 12000\n"
     expect ask("report")
       == "totals people=2 mean_wait=7000 longest_wait=12000 mean_journey=28500"
-        + " longest_delay=10000 refused=0\n"
+        + " longest_delay=10000 refused=0 skipped=0\n"
   })
 }
 
@@ -434,7 +443,7 @@ test "the nearer party gets on first, and a tie goes to the one that asked first
     expect ask("ride c 0 0 5 1 @far") == "assigned c A 11000\n"
     expect ask("report")
       == "totals people=3 mean_wait=8000 longest_wait=11000 mean_journey=28000"
-        + " longest_delay=1000 refused=0\n"
+        + " longest_delay=1000 refused=0 skipped=0\n"
   })
 }
 
@@ -445,7 +454,7 @@ test "a party walks straight in at doors that are held open for another" {
     expect ask("ride c 12000 0 5 1") == "assigned c A 0\n"
     expect ask("report")
       == "totals people=3 mean_wait=7333 longest_wait=20000 mean_journey=33000"
-        + " longest_delay=18000 refused=0\n"
+        + " longest_delay=18000 refused=0 skipped=0\n"
   })
 }
 
@@ -472,7 +481,7 @@ test "a late request's walk counts from its own time" {
     expect ask("ride c 0 0 5 1") == "assigned c A 22000\n"
     expect ask("report")
       == "totals people=3 mean_wait=12666 longest_wait=22000 mean_journey=32666"
-        + " longest_delay=0 refused=0\n"
+        + " longest_delay=0 refused=0 skipped=0\n"
   })
 }
 
@@ -515,11 +524,6 @@ test "with any settings, a random crowd gets the model's replies and report" (se
   })
 }
 
-// Returns 0 for a figure that the report doesn't have.
-fn figure(report: Str, name: Str) -> Int {
-  report.words().filter_map(word => (try word.strip_prefix("{name}=")).to_int()).sum()
-}
-
 // It goes by the replies alone, so it covers any reason, wherever in the server that's given.
 test "every refusal shows in the report, unless it only repeats one that did" (seed: u64) {
   var rng = random.new(seed)
@@ -542,16 +546,16 @@ test "every refusal shows in the report, unless it only repeats one that did" (s
       }
     }
 
-    report = ask("report")
-    expect (figure(report, "refused"), figure(report, "skipped")) == (refused.size, skipped)
+    expect ask("report").ends_with(" refused={refused.size} skipped={skipped}\n")
   })
 }
 
-test "a datagram that isn't a command, or is too long, gets no reply" {
+test "a datagram that isn't a command, or is too long, gets no reply and isn't counted" {
   with_server([], () => {
     expect ask("refused a malformed\n") == ""
     expect ask("ride a 0 0 5 1".pad_end(513)) == ""
     expect ask("ride a 0 0 6 1".pad_end(512)) == "assigned a A 2000\n"
+    expect ask("report").ends_with(" refused=0 skipped=0\n")
   })
 }
 

@@ -12,6 +12,7 @@ pub type Model {
   walking: Walking,
   first_replies: List<(Ask, Text)> = [],
   done: List<Step> = [],
+  skipped: Int = 0,
 }
 
 pub fn Model.new(tower: Tower, take walking: Walking) -> Model {
@@ -23,7 +24,10 @@ pub fn Model.ride(edit self, ask: Ask) -> Text {
     if earlier == ask { return reply }
   }
 
-  if not @finds_id_free(ask) { return "refused {ask.id} id_reused\n" }
+  if not @finds_id_free(ask) {
+    @skipped += 1
+    return "refused {ask.id} id_reused\n"
+  }
 
   reply = @first_reply(ask)
   @first_replies.push((ask, reply))
@@ -94,7 +98,8 @@ pub fn Model.report(self) -> Text {
   delays = steps.map(step => step.at - step.call.promised)
   refused = @first_replies.count(((_, reply)) => reply.starts_with("refused"))
   "totals people={waits.size} mean_wait={mean(waits)} longest_wait={waits.max() else 0}"
-    + " mean_journey={mean(journeys)} longest_delay={delays.max() else 0} refused={refused}\n"
+    + " mean_journey={mean(journeys)} longest_delay={delays.max() else 0}"
+    + " refused={refused} skipped={@skipped}\n"
 }
 
 // Lists, for each person, the time from their request until they get on, or off.

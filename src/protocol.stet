@@ -58,5 +58,5 @@ pub fn report_text(report: Report) -> Text {
   tally = report.tally
   "totals people={tally.people} mean_wait={tally.mean_wait()} longest_wait={tally.longest_wait}"
     + " mean_journey={tally.mean_journey()} longest_delay={tally.longest_delay}"
-    + " refused={report.refused}\n"
+    + " refused={report.refused} skipped={report.skipped}\n"
 }

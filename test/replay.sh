@@ -23,7 +23,7 @@ start_server
 "$examples/replay.sh" 127.0.0.1 "$PORT" < "$examples/morning.txt" > second
 cmp first second
 test "$(grep -c '^assigned ' first)" = 200
-grep -q '^totals people=273 mean_wait=24598 .* longest_delay=30000 refused=0$' first
+grep -q '^totals people=273 mean_wait=24598 .* longest_delay=30000 refused=0 skipped=0$' first
 
 # A recording's layout makes no difference: its line ends, indents and blank lines, or whether its
 # last line is ended. Windows ends a line with CR LF.
@@ -46,7 +46,7 @@ sed '6s/30610319/3061031/' "$examples/morning.txt" | "$examples/replay.sh" 127.0
 {
   echo "refused east-4 too_far_behind"
   echo "totals people=272 mean_wait=23081 longest_wait=69036 mean_journey=59194" \
-    "longest_delay=30000 refused=1"
+    "longest_delay=30000 refused=1 skipped=0"
 } | cmp - <(grep -v '^assigned ' trial)
 
 # README.md's trials with two entrances.
@@ -57,9 +57,9 @@ try_keypads() {
 }
 
 try_keypads 5000,5000,5000,10000,10000,10000 10000,10000,10000,5000,5000,5000
-grep -q '^totals people=273 mean_wait=32195 .* longest_delay=30000 refused=0$' trial
+grep -q '^totals people=273 mean_wait=32195 .* longest_delay=30000 refused=0 skipped=0$' trial
 try_keypads 5000 5000
-grep -q '^totals people=273 mean_wait=27696 .* refused=0$' trial
+grep -q '^totals people=273 mean_wait=27696 .* refused=0 skipped=0$' trial
 
 # Keypads that are at the cars change no reply.
 try_keypads 0 0
@@ -73,13 +73,18 @@ replay_days() {
   done | "$examples/replay.sh" 127.0.0.1 "$PORT"
 }
 
+# If the ids aren't freed, the second morning is lost, and the report says so.
+restart_server
+replay_days 0 1 > mornings
+grep -q '^totals people=273 mean_wait=24598 .* refused=0 skipped=200$' mornings
+
 restart_server --reuse-ids-after-ms 43200000
 replay_days 0 1 > mornings
 {
   head -200 first
   head -200 first
   echo "totals people=546 mean_wait=24598 longest_wait=84303 mean_journey=60853" \
-    "longest_delay=30000 refused=0"
+    "longest_delay=30000 refused=0 skipped=0"
 } | cmp - mornings
 
 # Both mornings are retransmitted, though the first one's ids have all been taken again.

@@ -14,6 +14,7 @@ fn main() {
     _ = ask_for(socket, "ride a 20000000001 0 12 1", "refused a full\n")
     _ = ask_for(socket, "ride a 19999999999 0 12 1", "refused a id_reused\n")
     _ = ask_for(socket, "ride a 0 3 12 1", first)
-    _ = ask_for(socket, "report", "totals people=1000000 ")
+    report = ask_for(socket, "report", "totals people=1000000 ")
+    if not report.ends_with(" refused=0 skipped=4\n") { panic("the report is {report}") }
   })
 }

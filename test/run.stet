@@ -11,7 +11,8 @@ fn fill_memory(socket: net.Socket) {
 
   _ = ask_for(socket, "ride extra 0 0 12 1", "refused extra full\n")
   _ = ask_for(socket, "ride first 0 0 12 1", first)
-  _ = ask_for(socket, "report", "totals people=1000000 ")
+  report = ask_for(socket, "report", "totals people=1000000 ")
+  if not report.ends_with(" refused=0 skipped=1\n") { panic("the report is {report}") }
 }
 
 // Everyone comes at once, until each of the 26 cars has 500 parties.
