@@ -190,6 +190,48 @@ test "a time that's refused still takes a free id, and counts as it was sent" {
   })
 }
 
+test "a request that's refused for its time takes no id, and its copy is still refused" {
+  with_server([], () => {
+    expect ask("ride a 0 0 5 1") == "assigned a A 2000\n"
+    expect ask("ride b 90000000 0 5 1") == "refused b too_far_ahead\n"
+    expect ask("ride b -1 0 5 1") == "refused b bad_time\n"
+    expect ask("ride b 9000000 0 5 1") == "assigned b A 2000\n"
+    expect ask("ride b 90000000 0 5 1") == "refused b too_far_ahead\n"
+    expect ask("ride b -2 0 5 1") == "refused b id_reused\n"
+    expect ask("ride c 9000000 5 5 1") == "refused c same_floor\n"
+    expect ask("ride c 9000000 5 6 1") == "refused c id_reused\n"
+    expect ask("report")
+      == "totals people=2 mean_wait=2000 longest_wait=2000 mean_journey=18000"
+        + " longest_delay=0 refused=3 skipped=2\n"
+  })
+}
+
+test "a mistyped time leaves an id with its owner, and it's free when it would have been" {
+  with_server(["--reuse-ids-after-ms", "60000"], () => {
+    expect ask("ride a 0 0 5 1") == "assigned a A 2000\n"
+    expect ask("ride a 600000000 0 5 1") == "refused a too_far_ahead\n"
+    expect ask("ride a 59999 0 5 1") == "refused a id_reused\n"
+    expect ask("ride a 60000 0 5 1") == "assigned a A 2000\n"
+    expect ask("report")
+      == "totals people=2 mean_wait=2000 longest_wait=2000 mean_journey=18000"
+        + " longest_delay=0 refused=1 skipped=1\n"
+  })
+}
+
+test "a copy gets its first answer however far behind it is, and a correction may use its id" {
+  with_server(["--longest-lag-ms", "0"], () => {
+    expect ask("ride a 0 0 5 1") == "assigned a A 2000\n"
+    expect ask("ride b 100000 0 5 1") == "assigned b A 2000\n"
+    expect ask("ride a 0 0 5 1") == "assigned a A 2000\n"
+    expect ask("ride c 99999 0 5 1") == "refused c too_far_behind\n"
+    expect ask("ride c 100000 0 5 1") == "assigned c A 3000\n"
+    expect ask("ride c 99999 0 5 1") == "refused c too_far_behind\n"
+    expect ask("report")
+      == "totals people=3 mean_wait=2333 longest_wait=3000 mean_journey=19000"
+        + " longest_delay=1000 refused=1 skipped=0\n"
+  })
+}
+
 test "a request that can't be served is told why" {
   with_server(["--wheelchair-places", "1"], () => {
     expect ask("ride a -1 0 5 1") == "refused a bad_time\n"

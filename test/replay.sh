@@ -66,11 +66,15 @@ try_keypads 0 0
 cmp first trial
 
 # README.md's several mornings. Each argument is a day on which the example morning is repeated.
-replay_days() {
+mornings_on() {
   for day in "$@"; do
     awk -v day=$day '$1 == "ride" { $3 = sprintf("%.0f", $3 + day * 86400000) } { print }' \
       "$examples/morning.txt"
-  done | "$examples/replay.sh" 127.0.0.1 "$PORT"
+  done
+}
+
+replay_days() {
+  mornings_on "$@" | "$examples/replay.sh" 127.0.0.1 "$PORT"
 }
 
 # If the ids aren't freed, the second morning is lost, and the report says so.
@@ -93,3 +97,15 @@ replay_days 0 1 | cmp - mornings
 # A Friday and a Monday.
 restart_server --reuse-ids-after-ms 43200000 --longest-gap-ms 604800000
 replay_days 0 3 | cmp - mornings
+
+# An extra 0 on the first morning's sixth time loses that request, and none on the days after.
+restart_server --reuse-ids-after-ms 43200000
+{
+  sed '6s/30610319/306103190/' "$examples/morning.txt"
+  mornings_on 1 2 3 4
+} | "$examples/replay.sh" 127.0.0.1 "$PORT" > mornings
+{
+  echo "refused east-4 too_far_ahead"
+  echo "totals people=1364 mean_wait=24296 longest_wait=84303 mean_journey=60522" \
+    "longest_delay=30000 refused=1 skipped=0"
+} | diff - <(grep -v '^assigned ' mornings)
