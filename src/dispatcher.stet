@@ -24,6 +24,10 @@ pub type Answer =
   | id_reused
   | full
 
+spec fn blames_time(answer: Answer) -> Bool {
+  answer is :flawed(:bad_time) | :too_far_ahead | :too_far_behind
+}
+
 data Exchange { request: Request, answer: Answer }
 
 pub type Dispatcher {
@@ -42,6 +46,11 @@ pub type Dispatcher {
     every request: Request {
       answer_given(self, id, request) is not some(:id_reused | :full)
     }
+  }
+
+  // No id belongs to a request that was refused for its time.
+  claim every id: Text {
+    if @owners.get(id) is some(owner) { not blames_time(owner.answer) }
   }
 
   // Each of an id's owners has a later time than those before it, so none can own it twice.
@@ -242,6 +251,15 @@ pub fn Dispatcher.answer(edit self, id: Str, request: Request) -> Answer {
 
   claim every other: Text {
     other == id or @owners.get(other) == (old @owners).get(other)
+  }
+
+  // A request that's refused for its time never makes another one `id_reused`.
+  claim if blames_time(result) {
+    every other_id: Text {
+      every other: Request {
+        if is_id_reused(self, other_id, other) { is_id_reused(old self, other_id, other) }
+      }
+    }
   }
 
   // The wait that a new party is told is the promise that its car's plan holds.
