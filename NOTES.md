@@ -30,6 +30,7 @@
 12. Nobody is given a car for a time that's more than the longest lag before the clock. A
     retransmission still gets its first answer, however far behind it is.
 13. Every refusal shows in the report, under `refused` or `skipped`.
+14. A request that's refused for its time never makes another one `id_reused`.
 
 ## Other rules
 - Boarding times, the cost of a choice and the report count people, and not places.
@@ -40,13 +41,15 @@
   still counts from its own time.
 - A request that's refused as making no sense doesn't move the clock, or start it. One that's `busy`
   does move it.
-- A refusal is repeated just as a car is, so a corrected request needs an id that's free. Only
-  `malformed`, `id_reused` and `full` take no id.
+- A refusal is repeated just as a car is. A corrected request needs an id that's free, so it can
+  only keep its id after `malformed`, `bad_time`, `too_far_ahead` or `too_far_behind`.
+- `id_reused` is named before `full`, and `full` before any other reason. A copy of a request that
+  was refused for its time gets that refusal, even if another request has since taken the id.
 - A request with a known id but another time or keypad isn't a retransmission, and nor is one that
   adds a keypad, or leaves it off. It's `id_reused` unless it finds the id free.
 - An id is free for a request whose time is at least `--reuse-ids-after-ms` later than that of the
-  request that last took it. Times count as they were sent, even if they're `bad_time` or
-  `too_far_ahead`, so a time that's mistyped far ahead takes its id and keeps it that much longer.
+  request that last took it. Times count as they were sent, so one that's too early for its id is
+  `id_reused`, even if it's also `bad_time` or `too_far_behind`.
 - `no_such_keypad` is named after `party_too_large` and before `too_far_ahead` and `too_far_behind`,
   and doesn't move or start the clock. An `@` word that isn't last, or has no well-formed name, is
   `malformed`.

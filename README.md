@@ -65,13 +65,13 @@ If a day is skipped, as over a weekend, raise `--longest-gap-ms` too, or all tha
 `too_far_ahead`. 604800000 allows a week.
 
 - An id belongs to the request that last took it, whether that was given a car or refused. One
-  that's `malformed`, `id_reused` or `full` takes no id.
+  that's `malformed`, `id_reused` or `full`, or is refused for its TIME, takes no id.
 - A request whose TIME is at least the setting later than that one's finds the id free. The clock
   makes no difference. It's a new request, which takes the id, and counts toward the million.
 - The earlier party's ride goes on, and stays in the report. A late copy of its request still gets
   the answer that it did, and adds nobody.
-- A TIME that's mistyped far ahead takes a free id even though it's refused, and then that id isn't
-  free until the setting has passed from the mistyped time.
+- A request that's refused for something else, such as its floors, takes its id even if its TIME is
+  also mistyped far ahead. That id then isn't free until the setting has passed from that time.
 
 ## Walking to the cars
 
@@ -136,6 +136,10 @@ Each datagram is one line of text, of up to 512 bytes. All times are in millisec
 | `busy` | Every car's plan is full, at about 500 parties. Ask later, with a new id |
 | `full` | The server has answered a million requests, which take 190 to 260 MB. Restart it |
 
+A request that's `bad_time`, `too_far_ahead` or `too_far_behind` is *refused for its TIME*. It
+leaves its id as it was, so a corrected request may use that id at once. It still counts toward the
+million, and its copies still get its refusal.
+
 The clock starts with the first request that's given a car. The server can't know which times are
 mistakes, so `too_far_ahead` and `too_far_behind` have limits:
 - A wrong first time is still believed, and so is a wrong time within the lag or the gap.
@@ -147,8 +151,8 @@ mistakes, so `too_far_ahead` and `too_far_behind` have limits:
 
 ## What's proved, and what's tested
 
-The rules below are proved for all settings and requests. In them, a request is *new* if its id was
-never used, or is free again.
+The rules below are proved for all settings and requests. In them, a request is *new* if it isn't
+a retransmission, and its id was never taken or is free again.
 
 The plans:
 - No car is planned over capacity at any point, counting each wheelchair's places.
@@ -181,8 +185,11 @@ The answers:
   and changes nothing but `skipped`.
 - A used id is free only with `--reuse-ids-after-ms`, and then exactly when the request's time is at
   least that much later than the time of the request that last took it.
-- A request that finds its id free gets the same answer, and leaves the same plans and totals, as
-  with an id that was never used. Unless it's `full`, it takes the id and counts toward the million.
+- A new request gets the same answer, and leaves the same plans and totals, as with an id that was
+  never used. Unless it's `full`, it counts toward the million, and unless it's that or refused for
+  its TIME, it takes the id.
+- A request that's refused for its TIME leaves every id as it was, and never makes another request
+  `id_reused`.
 - The clock never goes back, and once anybody has been given a car, it never jumps by more than the
   longest gap. A request that's `no_such_keypad`, `too_far_ahead` or `too_far_behind` changes
   neither the clock nor any car's plan.
@@ -215,7 +222,7 @@ Only tested:
 - That a bad keypad, or a gap, a lag, a time for reusing ids, a wheelchair's places, a walk or its
   percentage out of range, stops the server from starting.
 - The built server at its limits: 26 full plans, one car's slowest searches, and a million requests,
-  with an id each or all with the same one.
+  with an id each, all with the same one, or nearly all refused for their times.
 
 Arithmetic is checked for overflow at run time. If a request did hit a bug like that, it would be
 logged, get no reply and change nothing.

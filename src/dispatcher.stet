@@ -34,12 +34,12 @@ pub type Dispatcher {
   bank: Bank,
   walking: Frozen<Walking> = Frozen.of(Walking {}),  // so that a request's draft doesn't copy it
   owners: Table<Text, Exchange> = Table(),  // the request that last took each id
-  former_owners: Table<(Text, Request), Answer> = Table(),  // those that took it before
+  non_owners: Table<(Text, Request), Answer> = Table(),  // those that lost their id, or took none
   done: Tally = Tally.new(),  // the steps that have left the cars' plans
   refused: Int = 0,
   skipped: Int = 0,  // the replies that were `malformed`, `id_reused` or `full`
 }
-  claim @owners.size() + @former_owners.size() <= max_requests
+  claim @owners.size() + @non_owners.size() <= max_requests
 
   // A request that's skipped isn't remembered, so it counts again if it's sent again.
   claim every id: Text {
@@ -53,10 +53,15 @@ pub type Dispatcher {
     if @owners.get(id) is some(owner) { not blames_time(owner.answer) }
   }
 
+  // No request is remembered twice.
+  claim every id: Text {
+    if @owners.get(id) is some(owner) { not @non_owners.has((id, owner.request)) }
+  }
+
   // Each of an id's owners has a later time than those before it, so none can own it twice.
   claim every id: Text {
     every request: Request {
-      if @former_owners.has((id, request)) {
+      if @non_owners.get((id, request)) is some(answer) and not blames_time(answer) {
         @bank.tower.reuse_ids_after_ms is not none
           and @owners.get(id) is some(owner)
           and request.time < owner.request.time
@@ -111,7 +116,7 @@ pub type Dispatcher {
 
 fn Dispatcher.visit_tables(edit self, edit visitor: Visitor) {
   @owners.visit(edit visitor)
-  @former_owners.visit(edit visitor)
+  @non_owners.visit(edit visitor)
 }
 
 pub fn new(tower: Tower, take walking: Walking) -> SharedState<Dispatcher> {
@@ -200,21 +205,25 @@ spec fn is_fair(walking: Walking, was: Bank, now: Bank, request: Request, answer
 // Everyone who has been picked up, or is to be.
 spec fn head_count(bank: Bank, done: Tally) -> Int { done.people + people_waiting(bank.cars) }
 
-// What this very request was told when it took its id, whoever has the id now.
+// What this very request was first told, whoever has its id now.
 spec fn answer_given(dispatcher: Dispatcher, id: Str, request: Request) -> Answer? {
   if dispatcher.owners.get(id) is some(owner) and owner.request == request { return owner.answer }
-  dispatcher.former_owners.get((id, request))
+  dispatcher.non_owners.get((id, request))
 }
 
-// How many requests have taken an id.
+// How many requests count toward the million.
 spec fn request_count(dispatcher: Dispatcher) -> Int {
-  dispatcher.owners.size() + dispatcher.former_owners.size()
+  dispatcher.owners.size() + dispatcher.non_owners.size()
 }
 
 // The id was never used, or the request is late enough after the one that last took it.
 spec fn finds_id_free(dispatcher: Dispatcher, id: Str, request: Request) -> Bool {
   owner = dispatcher.owners.get(id) else return true
   dispatcher.bank.tower.reuse_ids_after_ms is some(gap) and request.time >= owner.request.time + gap
+}
+
+spec fn is_new_request(dispatcher: Dispatcher, id: Str, request: Request) -> Bool {
+  finds_id_free(dispatcher, id, request) and answer_given(dispatcher, id, request) is none
 }
 
 spec fn is_id_reused(dispatcher: Dispatcher, id: Str, request: Request) -> Bool {
@@ -226,7 +235,7 @@ spec fn only_skips(was: Dispatcher, now: Dispatcher) -> Bool {
 }
 
 pub fn Dispatcher.answer(edit self, id: Str, request: Request) -> Answer {
-  spec is_new = finds_id_free(old self, id, request)
+  spec is_new = is_new_request(old self, id, request)
 
   // A retransmitted request gets the same answer, and changes nothing.
   claim if answer_given(old self, id, request) is some(earlier) {
@@ -243,10 +252,16 @@ pub fn Dispatcher.answer(edit self, id: Str, request: Request) -> Answer {
     @skipped == old @skipped
   }
 
-  // Every request that reaches the cars is remembered, owns its id and counts toward the million.
+  // Any other new request is remembered, and counts toward the million.
   claim if is_new and result is not :full {
+    answer_given(self, id, request) == result and request_count(self) == request_count(old self) + 1
+  }
+
+  // It also takes its id, unless it's refused for its time.
+  claim if is_new and result is not :full and not blames_time(result) {
     @owners.get(id) == Exchange { request, answer: result }
-      and request_count(self) == request_count(old self) + 1
+  } else {
+    @owners.get(id) == (old @owners).get(id)
   }
 
   claim every other: Text {
@@ -300,25 +315,38 @@ pub fn Dispatcher.answer(edit self, id: Str, request: Request) -> Answer {
     }
   }
 
+  if @non_owners.get((id, request)) is some(answer) { return answer }
   if @owners.get(id) is some(owner) {
     if owner.request == request { return owner.answer }
     if not is_free_again(@bank.tower, owner.request, request) {
-      if @former_owners.get((id, request)) is some(answer) { return answer }
       @skip()
       return :id_reused
     }
   }
 
-  if @owners.size() + @former_owners.size() >= max_requests {
+  if @owners.size() + @non_owners.size() >= max_requests {
     @skip()
     return :full
   }
 
   answer = decide(edit @bank, edit @done, @walking.value, request)
   if answer is not :assigned(_, _) { @refused += 1 }
-  if @owners.get(id) is some(owner) { @former_owners.put((id, owner.request), owner.answer) }
-  @owners.put(id, Exchange { request, answer })
+  if takes_id(answer) {
+    if @owners.get(id) is some(owner) { @non_owners.put((id, owner.request), owner.answer) }
+    @owners.put(id, Exchange { request, answer })
+  } else {
+    @non_owners.put((id, request), answer)
+  }
+
   answer
+}
+
+// An id is free again by its owner's time, so a time that isn't believed mustn't own one.
+fn takes_id(answer: Answer) -> Bool {
+  match answer {
+    :flawed(:bad_time) | :too_far_ahead | :too_far_behind | :id_reused | :full => false
+    :assigned(_, _) | :flawed(_) | :no_such_keypad | :busy => true
+  }
 }
 
 // Counts a line that's refused without being remembered.
@@ -336,7 +364,9 @@ pub fn free_id_is_like_new(
   unused_id: Str,
   request: Request,
 ) -> Bool {
-  claim if finds_id_free(dispatcher, id, request) and not dispatcher.owners.has(unused_id) {
+  claim if is_new_request(dispatcher, id, request)
+      and is_new_request(dispatcher, unused_id, request)
+      and not dispatcher.owners.has(unused_id) {
     result
   }
 
@@ -346,7 +376,7 @@ pub fn free_id_is_like_new(
     and (reused.refused, reused.skipped) == (fresh.refused, fresh.skipped)
 }
 
-// Neither time has been checked, so their difference may not fit in an Int.
+// The request's time hasn't been checked, so the difference may not fit in an Int.
 fn is_free_again(tower: Tower, owner: Request, request: Request) -> Bool {
   tower.reuse_ids_after_ms is some(gap) and i128(request.time) - owner.time >= gap
 }

@@ -108,7 +108,7 @@ test "by default an id is still taken a day later" {
   })
 }
 
-test "a refused request takes its id, and a malformed line doesn't" {
+test "a request that's refused for its floors takes its id, and a malformed line doesn't" {
   with_server(["--reuse-ids-after-ms", "60000"], () => {
     expect ask("ride a 0 5 5 1") == "refused a same_floor\n"
     expect ask("ride a 1000 0 5 1") == "refused a id_reused\n"
@@ -177,15 +177,16 @@ test "keypads that send an id's old and new requests at once add each party once
   })
 }
 
-test "a time that's refused still takes a free id, and counts as it was sent" {
+test "the least and the greatest numbers are bad times, which leave an id as it was" {
   with_server(["--reuse-ids-after-ms", "60000"], () => {
     expect ask("ride a {Int.min_value()} 0 5 1") == "refused a bad_time\n"
     expect ask("ride a 0 0 5 1") == "assigned a A 2000\n"
     expect ask("ride a 306000000 0 5 1") == "refused a too_far_ahead\n"
-    expect ask("ride a 60000 0 5 1") == "refused a id_reused\n"
+    expect ask("ride a 60000 0 5 1") == "assigned a A 2000\n"
     expect ask("ride a {Int.max_value()} 0 5 1") == "refused a bad_time\n"
-    expect ask("ride a {Int.max_value()} 0 6 1") == "refused a id_reused\n"
+    expect ask("ride a {Int.max_value()} 0 6 1") == "refused a bad_time\n"
     expect ask("ride a -2 0 5 1") == "refused a id_reused\n"
+    expect ask("ride a {Int.min_value()} 0 6 1") == "refused a id_reused\n"
     expect ask("ride a 0 0 5 1") == "assigned a A 2000\n"
   })
 }
@@ -229,6 +230,15 @@ test "a copy gets its first answer however far behind it is, and a correction ma
     expect ask("report")
       == "totals people=3 mean_wait=2333 longest_wait=3000 mean_journey=19000"
         + " longest_delay=1000 refused=1 skipped=0\n"
+  })
+}
+
+test "mistyped times that share an id, and are each sent twice at once, each count once" {
+  with_server([], () => {
+    expect ask("ride a 0 0 5 1") == "assigned a A 2000\n"
+    lines = ["ride b 90000000 0 5 1", "ride b -1 0 5 1"]
+    _ = simulate(only: [], () => tasks.map_index(4, i => ask(lines[i % 2], keypad: "keypad-{i}")))
+    expect ask("report").ends_with(" refused=2 skipped=0\n")
   })
 }
 

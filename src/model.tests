@@ -35,9 +35,15 @@ pub fn Model.ride(edit self, ask: Ask) -> Text {
 }
 
 fn Model.finds_id_free(self, ask: Ask) -> Bool {
-  (owner, _) = @first_replies.last_where(((earlier, _)) => earlier.id == ask.id) else return true
+  (owner, _) = @first_replies.last_where(
+    ((earlier, reply)) => earlier.id == ask.id and not is_about_time(reply)
+  ) else return true
   wait = @bank.tower.reuse_ids_after_ms else return false
   ask.request.time >= owner.request.time + wait
+}
+
+fn is_about_time(reply: Str) -> Bool {
+  ["bad_time", "too_far_ahead", "too_far_behind"].any(reason => reply.ends_with(" {reason}\n"))
 }
 
 fn Model.first_reply(edit self, ask: Ask) -> Text {
