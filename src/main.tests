@@ -499,6 +499,23 @@ test "the nearer party gets on first, and a tie goes to the one that asked first
   })
 }
 
+test "a later party that's going the other way waits its turn" {
+  with_server(["--cars", "1"], () => {
+    expect ask("ride a 0 5 0 1") == "assigned a A 9500\n"
+    expect ask("ride b 1000 5 6 1") == "assigned b A 40500\n"
+    expect ask("report")
+      == "totals people=2 mean_wait=25000 longest_wait=40500 mean_journey=38000"
+        + " longest_delay=0 refused=0 skipped=0\n"
+  })
+}
+
+test "a party that's going the other way may still go first if it reaches the car first" {
+  with_server(["--cars", "1", "--keypad", "far=9000"], () => {
+    expect ask("ride a 0 5 0 1 @far") == "assigned a A 9500\n"
+    expect ask("ride b 1000 5 6 1") == "assigned b A 8500\n"
+  })
+}
+
 test "a party walks straight in at doors that are held open for another" {
   with_server(["--cars", "1", "--keypad", "far=20000"], () => {
     expect ask("ride a 0 0 5 1") == "assigned a A 2000\n"
