@@ -1,7 +1,9 @@
 // All the cars, and the clock that the requests' times move.
 import ./car { Car, Offer, is_offer_of }
 import ./route
-import ./rules { adds_trip, can_reach, is_on_its_way, people_picked_up, position_before }
+import ./rules {
+  adds_trip, can_reach, is_on_its_way, people_picked_up, position_before, waits_its_turn,
+}
 import ./step { Step }
 import ./tower { Tower }
 import ./trip { Time, Trip }
@@ -104,6 +106,12 @@ pub fn Bank.assign(edit self, trip: Trip, walks: [Int]) -> Assignment? {
       and now.steps[chosen.pickup].at == trip.time + chosen.wait
       and trip.time + chosen.wait >= @clock
       and now.steps[chosen.pickup].call.reaches == max(trip.time + walks[chosen.car], @clock)
+  }
+
+  // It only passes those at its stop who reach the car after it.
+  claim if result is some(chosen) {
+    reaches = max(trip.time + walks[chosen.car], @clock)
+    waits_its_turn((old @cars)[chosen.car].route.steps, chosen.pickup, trip.from, reaches)
   }
 
   claim every i, each in @cars { result?.car == i or each == (old @cars)[i] }

@@ -1,7 +1,7 @@
 // One car, and the search for the cheapest place for a trip in its plan.
 import ./riders { drops_everyone_off, places_taken_by }
 import ./route { Route }
-import ./rules { adds_trip, places_taken, position_before }
+import ./rules { adds_trip, places_taken, position_before, waits_its_turn }
 import ./step { Step }
 import ./tower { Tower }
 import ./trip { Trip, places_of }
@@ -75,6 +75,7 @@ pub spec fn is_offer_of(offer: Offer, car: Car, trip: Trip, reaches: Int) -> Boo
   (offer.car.route.tower, offer.car.route.start) == (car.route.tower, car.route.start)
     and adds_trip(car.route.steps, offer.car.route.steps, trip, offer.pickup, offer.dropoff)
     and offer.car.route.steps[offer.pickup].call.reaches == reaches
+    and waits_its_turn(car.route.steps, offer.pickup, trip.from, reaches)
 }
 
 // Tries each place to pick up a party that gets to the car at `reaches`, and returns the cheapest,

@@ -80,12 +80,12 @@ fn run(tower: Tower, route: Route, events: [Event]) -> Outcome? {
 }
 
 // At one floor, people get off before others get on, and otherwise in the order that they asked,
-// unless the new party reaches the car first.
+// whichever way they're going, unless the new party reaches the car first.
 fn is_out_of_turn(first: Event, second: Event) -> Bool {
   if first.floor() != second.floor() { return false }
   if first.is_boarding != second.is_boarding { return first.is_boarding }
   if first.is_boarding and first.reaches < second.reaches { return false }
-  first.deadline is none and (not first.is_boarding or heading(first.trip) == heading(second.trip))
+  first.deadline is none
 }
 
 // Says whether a car that drops the party off here goes past the next event, which was on its way.

@@ -2,7 +2,7 @@
 import shared_state { SharedState, Table, Visitor }
 import ./bank { Bank, has_done, only_loses_due_steps, people_waiting }
 import ./car { Car }
-import ./rules { adds_trip }
+import ./rules { adds_trip, waits_its_turn }
 import ./step { Step }
 import ./tally { Tally }
 import ./tower { Tower }
@@ -133,7 +133,7 @@ spec fn picks_up(step: Step, request: Request, wait: Int) -> Bool {
 }
 
 // `now` is what's left of `was` at `clock`, with one pickup and one dropoff more. They're for the
-// request's party, which has to `walk` to the car, and gets on after `wait`.
+// request's party, which has to `walk` to the car, and gets on in its turn, after `wait`.
 spec fn gains_party(
   was: Car,
   now: Car,
@@ -147,6 +147,7 @@ spec fn gains_party(
   has_done(was, now, done, clock) and any pickup in 0..steps.size {
     picks_up(steps[pickup], request, wait)
       and steps[pickup].call.reaches == max(request.time + walk, clock)
+      and waits_its_turn(was.route.steps[done..], pickup, request.from, steps[pickup].call.reaches)
       and any dropoff in 0..steps.size {
         adds_trip(was.route.steps[done..], steps, steps[pickup].call.trip, pickup, dropoff)
       }

@@ -78,6 +78,15 @@ pub spec fn adds_trip(was: [Step], now: [Step], trip: Trip, pickup: Int, dropoff
     and (every i in dropoff..was.size { now[i + 2].call == was[i].call })
 }
 
+// A party that gets on at `floor` before `was[pickup]` reaches the car strictly before each party
+// that it passes at that stop.
+pub spec fn waits_its_turn(was: [Step], pickup: Int, floor: Int, reaches: Int) -> Bool {
+  0 <= pickup and every i in pickup..was.size {
+    is_at_same_stop = every k in pickup..=i { floor_of(was[k].call) == floor }
+    if is_at_same_stop and was[i].call.move is :board { reaches < was[i].call.reaches }
+  }
+}
+
 // Either the doors have to open before anyone can pass, or they have to close before it can move.
 pub spec fn allows_for_doors(tower: Tower, position: Position) -> Bool {
   if position.is_open {
