@@ -56,8 +56,8 @@
 - A datagram that's too long, or isn't one of the two commands, gets no reply.
 - A tie goes to the earliest letter, and then to the earliest place in that car's plan.
 - At a stop, people get off and then get on, each in the order that they asked, unless a party is
-  put ahead because it reaches the car first. A new party may still fill a gap in an earlier trip
-  than that of a party that asked before it.
+  put ahead because it reaches the car first. Which way they're going makes no difference. A new
+  party may still fill a gap in an earlier trip than that of a party that asked before it.
 - A party that's put ahead of another, in a car that's empty, may be taken to its floor while the
   other is still walking.
 - A car with people in it only takes on those who are going its way.

@@ -98,9 +98,10 @@ the mean wait is 27696.
   over, and no earlier than the clock.
 - That waiting counts in the cost, and against the others' allowance. So a nearer car may win, or
   the party may get a later trip.
-- A new party may be put ahead of others who are to get on at its stop, if it reaches the car
-  strictly before every one that it passes. A pickup that's less than the doors' opening time away
-  is fixed, and can't be passed.
+- A new party may be put ahead of others who are to get on at its stop, whichever way they're going,
+  only if it reaches the car strictly before every one that it passes. It may still be picked up at
+  an earlier, separate stop on that floor. A pickup that's less than the doors' opening time away is
+  fixed, and can't be passed.
 
 ## The protocol
 
@@ -163,6 +164,8 @@ The plans:
 - Every plan leaves time for travel, doors, people and wheelchairs. A party gets on as soon as it's
   there, the car is ready and its turn in the plan has come. That turn may be after a party that's
   still walking.
+- A new party is only put ahead of others who are to get on at its stop if it reaches the car
+  strictly before every one that it passes, whichever way they're going.
 - Between its stops a car heads for the next one at the set speed, and an idle one returns to the
   lobby or stays, as it's set to.
 - Open doors stay open while somebody is still to get on at that stop. If the car is sent elsewhere
@@ -205,12 +208,12 @@ The proofs don't cover receiving a datagram, reading its text, writing a reply's
 car's letter), or the library that holds the state between requests.
 
 Only tested:
-- That the cheapest of the choices is taken, and the order of parties at a stop, including who may
-  pass whom. Random crowds are compared with a plain search, and what the cars go on to do is
-  audited against the rules.
+- That the cheapest of the choices is taken, that a party does go ahead where it may and that's
+  cheapest, and the order of getting off. Random crowds are compared with a plain search, and what
+  the cars go on to do is audited against the rules.
 - That riders are grouped by destination, on a few crowds.
 - Whether a party finds the doors still held after a stop's last person, or has them reopened.
-- That with no walks set, the replies are as they were before there were walks, and likewise
+- That with no walks set, the replies are those of a server that knew nothing of walks, and likewise
   without `--reuse-ids-after-ms`.
 - The report's waits, journeys and delays, and which flaw is named when there are several. Random
   crowds with retransmissions, mistakes, late requests and full plans are compared with a model.

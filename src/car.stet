@@ -110,14 +110,14 @@ pub fn Car.best_offer(self, trip: Trip, reaches: Int = 0) -> Offer? {
   best
 }
 
-// At a stop, a new party gets on after those who get off, and those going its way who reach the car
-// no later than it does. They needn't be in the order that they reach it, so it looks at them all.
+// At a stop, a new party gets on after those who get off, and those who reach the car no later than
+// it does, whichever way they're going. They needn't be in the order that they reach it, so it
+// looks at them all.
 fn would_jump_line(later: [Step], trip: Trip, reaches: Int) -> Bool {
   for step in later {
     call = step.call
     if call.floor() != trip.from { return false }
-    if call.move is :alight { return true }
-    if call.trip.is_up() == trip.is_up() and call.reaches <= reaches { return true }
+    if call.move is :alight or call.reaches <= reaches { return true }
   }
 
   false

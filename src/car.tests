@@ -79,6 +79,17 @@ test "a party doesn't pass one who's there before it, to get ahead of one who is
   expect would_jump_line(route.steps, party(0, 9), reaches: 1000)
 }
 
+test "a party that's going the other way only goes ahead if it reaches the car strictly first" {
+  (reaches, plan) = each((999, "5+2 6-2 5+1 0-1"), (1000, "5+1 0-1 5+2 6-2"))
+  car = (Car(roomy).best_offer(party(5, 0), reaches: 1000) else panic("it's empty")).car
+  expect car.best_offer(party(5, 6, people: 2), reaches)?.car.plan() == plan
+}
+
+test "a party may be picked up at an earlier stop on the floor where another is waiting" {
+  expect car_with([party(0, 9), party(5, 0), party(5, 6, people: 2)]).plan()
+    == "0+1 5+2 6-2 9-1 5+1 0-1"
+}
+
 test "a car makes another trip while a party has a long walk" {
   expect car_with_walkers([(1, 60_000), (2, 0)], roomy).plan() == "0+2 9-2 0+1 9-1"
 }
