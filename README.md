@@ -45,6 +45,19 @@ up, so a high one packs several floors' riders into one car, sooner than open a 
 It doesn't check who is asking, and a report is larger than its request, so listen only on a
 network that you trust.
 
+## Running a fair trial
+
+One morning can rank settings by luck, since a small change alters one choice, and then many after
+it. With `--stop-penalty-ms` at 14000, 15000 and 16000, the example morning's mean waits are 21154,
+25818 and 20826. That swing is as large as the one between the two placings of the keypads below.
+
+- Compare settings over many different mornings. Repeating the same one doesn't help.
+- Sort a recording by time, as `sort -s -n -k3,3` does. If the keypads' logs are just joined, many
+  requests are `too_far_behind`, and those within the lag show waits that are too long.
+- Wait for each reply before you send the next line, as replay.sh does. Otherwise the socket may
+  drop requests, which the server never sees, so they don't show in the report.
+- Check that `refused` and `skipped` are what you expect, since the other figures leave those out.
+
 ## Replaying several mornings
 
 If the keypads' ids start again each night, free them after half a day:
@@ -89,7 +102,7 @@ The example morning's ids say where each lobby party asked, so add that to its r
     totals people=273 mean_wait=32195 longest_wait=86036 mean_journey=68485 longest_delay=30000 refused=0 skipped=0
 
 With the keypads moved to five seconds from every car, by `--keypad east=5000 --keypad west=5000`,
-the mean wait is 27696.
+the mean wait is 27696. On one morning that difference could be luck, so compare the two over many.
 
 - A party reaches a car at its TIME plus its walk, or at the clock if that's later. It gets on once
   it's there and the car is ready. Getting off needs no walk.

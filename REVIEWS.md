@@ -1,5 +1,8 @@
 # Reviews
 
+Gaps 1, 2, 3, 7, 8 and 10 below have since been dealt with, as README.md now describes. The owner
+chose to leave the others as they are.
+
 ## 2027-01-07, at a3d2bf3: no bug found
 
 Tried on the built server:

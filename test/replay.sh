@@ -65,6 +65,22 @@ grep -q '^totals people=273 mean_wait=27696 .* refused=0 skipped=0$' trial
 try_keypads 0 0
 cmp first trial
 
+# README.md's example of luck.
+for penalty_and_wait in "14000 21154" "15000 25818" "16000 20826"; do
+  read -r penalty mean_wait <<< "$penalty_and_wait"
+  restart_server --stop-penalty-ms "$penalty"
+  "$examples/replay.sh" 127.0.0.1 "$PORT" < "$examples/morning.txt" > trial
+  grep -q "^totals people=273 mean_wait=$mean_wait " trial
+done
+
+# A recording that's grouped by keypad shows in the report, and README.md's sort mends it.
+LC_ALL=C sort -s -t- -k1,1 "$examples/morning.txt" > grouped
+restart_server
+"$examples/replay.sh" 127.0.0.1 "$PORT" < grouped > trial
+grep -q '^totals people=129 .* refused=100 skipped=0$' trial
+restart_server
+sort -s -n -k3,3 grouped | "$examples/replay.sh" 127.0.0.1 "$PORT" | cmp - first
+
 # README.md's several mornings. Each argument is a day on which the example morning is repeated.
 mornings_on() {
   for day in "$@"; do
