@@ -41,8 +41,8 @@
   still counts from its own time.
 - A request that's refused as making no sense doesn't move the clock, or start it. One that's `busy`
   does move it.
-- A refusal is repeated just as a car is. A corrected request needs an id that's free, so it can
-  only keep its id after `malformed`, `bad_time`, `too_far_ahead` or `too_far_behind`.
+- A refusal is repeated just as a car is, and a corrected request needs an id that's free. Only
+  `malformed`, `id_reused`, `full`, `bad_time`, `too_far_ahead` and `too_far_behind` take no id.
 - `id_reused` is named before `full`, and `full` before any other reason. A copy of a request that
   was refused for its time gets that refusal, even if another request has since taken the id.
 - A request with a known id but another time or keypad isn't a retransmission, and nor is one that

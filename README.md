@@ -125,8 +125,9 @@ Each datagram is one line of text, of up to 512 bytes. All times are in millisec
 | `ride ID TIME FROM TO PEOPLE [WHEELCHAIRS] [@NAME]` | `assigned ID CAR WAIT` or `refused ID REASON` |
 | `report` | `totals people=… mean_wait=… longest_wait=… mean_journey=… longest_delay=… refused=… skipped=…` |
 
-- ID is unique to the request, unless `--reuse-ids-after-ms` has freed it. It has up to 64 letters,
-  digits and `-_.:`. A keypad that hears nothing sends the same line again.
+- ID is unique to the request, unless `--reuse-ids-after-ms` has freed it, or the request corrects
+  a TIME that was refused. It has up to 64 letters, digits and `-_.:`. A keypad that hears nothing
+  sends the same line again.
 - TIME is from 0 to 10^15, counted from midnight, 1970 or anything else. The clock never goes back,
   so restart the server before an earlier recording.
 - WHEELCHAIRS is how many of the PEOPLE use one.
