@@ -1,36 +1,24 @@
 # Notes
 
-## Open questions
-- Should a late copy of a request still get its answer once its id has passed to another? The ticket
-  on ids makes it `id_reused`, since it differs from the id's owner. But rule 3 and SPEC.md promise
-  the same answer, and the ticket doesn't name that rule, so it gets it. With
-  `--reuse-ids-after-ms 60000`, after `ride a 0 0 5 1` and `ride a 60000 0 7 2`, the first line
-  again gets `assigned a A 2000`. It adds nobody, and doesn't take the id back.
-
 ## Rules that must always hold
 1. No car is ever planned to carry more than fits in it, counting each wheelchair's places.
 2. However many people ask after me, I'm picked up and dropped off no later than first planned, plus
    the allowance. That includes any time that my car is held for someone who's walking to it.
 3. If my keypad sends my request again, I get the same answer, and nobody is added to any car.
-   That holds even after another request has taken my id.
+   That holds however late the copy is, even after another request has taken my id.
 4. Once I'm given a car, that car picks me up and then drops me off. The wait that I'm told is the
    one in its plan.
 5. A plan can really be run: it leaves time for travel, doors, boarding and wheelchairs, and puts
    nothing new in the past.
 6. I'm never carried away from my destination.
-7. A request that's refused as too far ahead or behind changes nobody's car or times, and the clock
-   never jumps by more than the longest gap once it has started.
+7. Once the clock has started, it never jumps by more than the longest gap, and nobody is given a
+   car for a time that's more than the longest lag before it. A request that's refused as too far
+   ahead or behind changes nobody's car or times.
 8. I'm never planned to get on before I can have reached my car, whoever asks after me.
-9. With no keypads and no walk set, a request that names no keypad gets the reply that it would from
-   a server that knew nothing of walks.
-10. A request that takes a free id gets the car and wait, or the refusal, that it would with an id
-    that was never used.
-11. Without `--reuse-ids-after-ms`, an id is never free again, and every reply is the one from a
-    server that knew nothing of that setting.
-12. Nobody is given a car for a time that's more than the longest lag before the clock. A
-    retransmission still gets its first answer, however far behind it is.
-13. Every refusal shows in the report, under `refused` or `skipped`.
-14. A request that's refused for its time never makes another one `id_reused`.
+9. A request that takes a free id gets the car and wait, or the refusal, that it would with an id
+   that was never used.
+10. A request that's refused for its time never makes another one `id_reused`.
+11. Every refusal shows in the report, under `refused` or `skipped`.
 
 ## Other rules
 - Boarding times, the cost of a choice and the report count people, and not places.
@@ -41,15 +29,9 @@
   still counts from its own time.
 - A request that's refused as making no sense doesn't move the clock, or start it. One that's `busy`
   does move it.
-- A refusal is repeated just as a car is, and a corrected request needs an id that's free. Only
-  `malformed`, `id_reused`, `full`, `bad_time`, `too_far_ahead` and `too_far_behind` take no id.
-- `id_reused` is named before `full`, and `full` before any other reason. A copy of a request that
-  was refused for its time gets that refusal, even if another request has since taken the id.
-- A request with a known id but another time or keypad isn't a retransmission, and nor is one that
-  adds a keypad, or leaves it off. It's `id_reused` unless it finds the id free.
-- An id is free for a request whose time is at least `--reuse-ids-after-ms` later than that of the
-  request that last took it. Times count as they were sent, so one that's too early for its id is
-  `id_reused`, even if it's also `bad_time` or `too_far_behind`.
+- A request's id is looked at before anything else about it, by its time as it was sent. So one
+  that's too early for its id is `id_reused`, even if it's also `bad_time` or `too_far_behind`, or
+  the server is `full`. `full` is named before any other reason.
 - `no_such_keypad` is named after `party_too_large` and before `too_far_ahead` and `too_far_behind`,
   and doesn't move or start the clock. An `@` word that isn't last, or has no well-formed name, is
   `malformed`.

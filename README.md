@@ -127,7 +127,8 @@ Each datagram is one line of text, of up to 512 bytes. All times are in millisec
 
 - ID is unique to the request, unless `--reuse-ids-after-ms` has freed it, or the request corrects
   a TIME that was refused. It has up to 64 letters, digits and `-_.:`. A keypad that hears nothing
-  sends the same line again.
+  sends the same line again, and gets the same answer, even if that was a refusal. With another
+  time, trip or keypad, or with a keypad added or left off, it's a different request.
 - TIME is from 0 to 10^15, counted from midnight, 1970 or anything else. The clock never goes back,
   so restart the server before an earlier recording.
 - WHEELCHAIRS is how many of the PEOPLE use one.
