@@ -26,6 +26,14 @@ test "a request gets a car and a wait, by the settings" {
   })
 }
 
+test "a car starts at the lobby, serves a basement, and can be set to stay where it ends up" {
+  with_server(["--cars", "1", "--lowest-floor", "-2", "--lobby", "1", "--stay-when-idle"], () => {
+    expect ask("ride a 0 -2 3 1") == "assigned a A 6500\n"
+    expect ask("ride b 100000 1 -1 1") == "assigned b A 5000\n"
+    expect ask("ride c 100000 -3 1 1") == "refused c no_such_floor\n"
+  })
+}
+
 // Sends one person from the lobby to each floor, 300 ms apart, and returns their cars' letters.
 fn cars_for(floors: [Int]) -> Text {
   var letters = ""
@@ -53,6 +61,16 @@ test "a party that shares a car doesn't make it pass its next stop, even where t
   })
 }
 
+test "with no allowance, even one more person's boarding is too much delay" {
+  with_server(["--cars", "1", "--allowance-ms", "0"], () => {
+    expect ask("ride a 0 0 5 1") == "assigned a A 2000\n"
+    expect ask("ride b 0 0 5 1") == "assigned b A 34000\n"
+    expect ask("report")
+      == "totals people=2 mean_wait=18000 longest_wait=34000 mean_journey=34000"
+        + " longest_delay=0 refused=0 skipped=0\n"
+  })
+}
+
 test "an id belongs to its first request, whichever keypad sends it" {
   with_server([], () => {
     expect ask("ride a 0 0 12 1") == "assigned a A 2000\n"
@@ -73,6 +91,29 @@ test "a retransmitted request gets the same car, and adds no passengers" {
     expect ask("ride d 900000 0 12 4") == "assigned d A 2000\n"
     expect ask("ride b 0 0 12 4") == "assigned b B 2000\n"
     expect ask("ride e 900000 0 12 4") == "assigned e B 2000\n"
+  })
+}
+
+test "the same request, written another way, is a retransmission" {
+  with_server([], () => {
+    expect ask("ride a 0 0 5 1") == "assigned a A 2000\n"
+    expect ask("ride a 0 0 5 1 0") == "assigned a A 2000\n"
+    expect ask("ride a 000 0 05 1") == "assigned a A 2000\n"
+    expect ask("ride a 0 0 5 1 1") == "refused a id_reused\n"
+    expect ask("report")
+      == "totals people=1 mean_wait=2000 longest_wait=2000 mean_journey=18000"
+        + " longest_delay=0 refused=0 skipped=1\n"
+  })
+}
+
+test "a copy gets its first wait after its pickup is put back, and the report has the later one" {
+  with_server(["--cars", "1"], () => {
+    expect ask("ride a 0 10 15 1") == "assigned a A 17000\n"
+    expect ask("ride b 0 0 12 1") == "assigned b A 2000\n"
+    expect ask("ride a 0 10 15 1") == "assigned a A 17000\n"
+    expect ask("report")
+      == "totals people=2 mean_wait=21000 longest_wait=40000 mean_journey=42250"
+        + " longest_delay=23000 refused=0 skipped=0\n"
   })
 }
 
@@ -119,6 +160,17 @@ test "a request that's refused for its floors takes its id, and a malformed line
     expect ask("report")
       == "totals people=1 mean_wait=2000 longest_wait=2000 mean_journey=18000"
         + " longest_delay=0 refused=2 skipped=3\n"
+  })
+}
+
+test "a request that's refused for its floors holds its id from its time, even one far ahead" {
+  with_server(["--reuse-ids-after-ms", "60000"], () => {
+    expect ask("ride a 0 0 5 1") == "assigned a A 2000\n"
+    expect ask("ride b 90000000 5 5 1") == "refused b same_floor\n"
+    expect ask("ride b 60000 0 5 1") == "refused b id_reused\n"
+    expect ask("ride c 80000000 0 5 1") == "assigned c A 2000\n"
+    expect ask("ride b 90059999 0 5 1") == "refused b id_reused\n"
+    expect ask("ride b 90060000 0 5 1") == "assigned b A 2000\n"
   })
 }
 
@@ -258,6 +310,18 @@ test "a request that can't be served is told why" {
   })
 }
 
+test "of several mistakes, the time is named first, then the floors and then the party" {
+  with_server([], () => {
+    expect ask("ride a -1 99 99 0") == "refused a bad_time\n"
+    expect ask("ride b 0 99 99 0") == "refused b no_such_floor\n"
+    expect ask("ride c 0 5 5 0") == "refused c same_floor\n"
+    expect ask("ride d 0 0 5 17 18") == "refused d bad_party\n"
+    expect ask("report")
+      == "totals people=0 mean_wait=0 longest_wait=0 mean_journey=0"
+        + " longest_delay=0 refused=4 skipped=0\n"
+  })
+}
+
 test "a time with one digit too many is refused, and spoils nothing" {
   with_server([], () => {
     expect ask("ride a 30600000 0 5 1") == "assigned a A 2000\n"
@@ -277,6 +341,17 @@ test "a time with one digit too few is refused, and spoils nothing" {
     expect ask("report")
       == "totals people=2 mean_wait=2000 longest_wait=2000 mean_journey=19000"
         + " longest_delay=1000 refused=1 skipped=0\n"
+  })
+}
+
+test "a wrong time within the gap is believed, even after a good one" {
+  with_server([], () => {
+    expect ask("ride a 30600000 0 5 1") == "assigned a A 2000\n"
+    expect ask("ride b 40600000 0 5 1") == "assigned b A 2000\n"
+    expect ask("ride c 30601000 0 5 1") == "refused c too_far_behind\n"
+    expect ask("report")
+      == "totals people=2 mean_wait=2000 longest_wait=2000 mean_journey=18000"
+        + " longest_delay=0 refused=1 skipped=0\n"
   })
 }
 
