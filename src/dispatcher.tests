@@ -13,13 +13,18 @@ const any_lag = Tower { ..small, longest_lag_ms: 1_000_000_000_000_000 }
 test "a full plan refuses a party, and a late copy of its request can't add it" {
   var dispatcher = with_one_car()
   request = Request { time: 0, from: 0, to: 20, people: 4 }
-  for i in 0..500 { expect dispatcher.answer("{i}", request) is :assigned(0, _) }
+  for i in 0..500 {
+    expect dispatcher.answer("{i}", request) is :decided(:assigned(0, _))
+  }
 
-  expect dispatcher.answer("extra", request) == :busy
-  expect dispatcher.answer("mistyped", Request { ..request, time: 99_000_000 }) == :too_far_ahead
-  expect dispatcher.answer("later", Request { ..request, time: 60_000 }) is :assigned(0, _)
-  expect dispatcher.answer("last", Request { ..request, time: 86_000_000 }) == :assigned(0, 200)
-  expect dispatcher.answer("extra", request) == :busy
+  expect dispatcher.answer("extra", request) == :decided(:busy)
+  expect dispatcher.answer("mistyped", Request { ..request, time: 99_000_000 })
+    == :decided(:too_far_ahead)
+  expect dispatcher.answer("later", Request { ..request, time: 60_000 })
+    is :decided(:assigned(0, _))
+  expect dispatcher.answer("last", Request { ..request, time: 86_000_000 })
+    == :decided(:assigned(0, 200))
+  expect dispatcher.answer("extra", request) == :decided(:busy)
 
   report = dispatcher.report()
   expect report.tally.people == 502 * 4 and report.refused == 2
@@ -28,40 +33,44 @@ test "a full plan refuses a party, and a late copy of its request can't add it" 
 test "a request that makes no sense doesn't move the clock" {
   var dispatcher = with_one_car()
   expect dispatcher.answer("a", Request { time: 9000, from: 3, to: 3, people: 1 })
-    == :flawed(:same_floor)
-  expect dispatcher.answer("b", Request { time: 0, from: 0, to: 3, people: 1 }) == :assigned(0, 200)
+    == :decided(:flawed(:same_floor))
+  expect dispatcher.answer("b", Request { time: 0, from: 0, to: 3, people: 1 })
+    == :decided(:assigned(0, 200))
 }
 
 test "a request from long before the clock waits its turn behind those in the plan" {
   var dispatcher = with_one_car(any_lag)
   request = Request { time: 3_600_000, from: 0, to: 3, people: 4 }
-  expect dispatcher.answer("now", request) == :assigned(0, 200)
+  expect dispatcher.answer("now", request) == :decided(:assigned(0, 200))
 
   // The car is back for it after two stops of 1040 ms and six floors.
-  expect dispatcher.answer("old", Request { ..request, time: 0 }) == :assigned(0, 3_608_280)
+  expect dispatcher.answer("old", Request { ..request, time: 0 })
+    == :decided(:assigned(0, 3_608_280))
   expect dispatcher.report().tally.people == 8
 }
 
 test "a first time that's far ahead is believed, so those that follow are too far behind" {
   var dispatcher = with_one_car()
   request = Request { time: 306_000_000, from: 0, to: 3, people: 4 }
-  expect dispatcher.answer("mistyped", request) == :assigned(0, 200)
-  expect dispatcher.answer("next", Request { ..request, time: 30_610_000 }) == :too_far_behind
+  expect dispatcher.answer("mistyped", request) == :decided(:assigned(0, 200))
+  expect dispatcher.answer("next", Request { ..request, time: 30_610_000 })
+    == :decided(:too_far_behind)
 }
 
 test "if any lag is allowed, no plan moves on after a first time that's far ahead, and they fill" {
   var dispatcher = with_one_car(any_lag)
   request = Request { time: 306_000_000, from: 0, to: 3, people: 4 }
-  expect dispatcher.answer("mistyped", request) == :assigned(0, 200)
+  expect dispatcher.answer("mistyped", request) == :decided(:assigned(0, 200))
 
   // Each of these rides would be over before the next, had the clock not moved.
   for i in 1..500 {
     time = 30_600_000 + i * 10_000
     expect dispatcher.answer("{i}", Request { ..request, time })
-      == :assigned(0, 306_000_200 + i * 8080 - time)
+      == :decided(:assigned(0, 306_000_200 + i * 8080 - time))
   }
 
-  expect dispatcher.answer("that evening", Request { ..request, time: 70_000_000 }) == :busy
+  expect dispatcher.answer("that evening", Request { ..request, time: 70_000_000 })
+    == :decided(:busy)
 }
 
 fn ask_both(edit dispatcher: Dispatcher, edit model: Model, ask: Ask) {
@@ -94,5 +103,5 @@ test "a random crowd that finds the plans full gets the model's answers too" (se
 
   for ask in asks { ask_both(edit dispatcher, edit model, ask) }
 
-  expect asks.any(ask => dispatcher.answer(ask.id, ask.request) == :busy)
+  expect asks.any(ask => dispatcher.answer(ask.id, ask.request) == :decided(:busy))
 }

@@ -1,4 +1,5 @@
 // The text of the datagrams. README.md describes it.
+import ./decision { Decision }
 import ./dispatcher { Answer, Report }
 import ./id { is_id }
 import ./trip { Request }
@@ -41,14 +42,20 @@ fn parse_numbers(words: [Text]) -> Request? {
 
 pub fn answer_text(id: Str, answer: Answer) -> Text {
   match answer {
+    :decided(decision) => decision_text(id, decision)
+    :id_reused => refusal_text(id, "id_reused")
+    :full => refusal_text(id, "full")
+  }
+}
+
+fn decision_text(id: Str, decision: Decision) -> Text {
+  match decision {
     :assigned(car, wait) => "assigned {id} {Char(u8('A' + car))} {wait}\n"
     :flawed(flaw) => refusal_text(id, flaw.name)
     :no_such_keypad => refusal_text(id, "no_such_keypad")
     :too_far_ahead => refusal_text(id, "too_far_ahead")
     :too_far_behind => refusal_text(id, "too_far_behind")
     :busy => refusal_text(id, "busy")
-    :id_reused => refusal_text(id, "id_reused")
-    :full => refusal_text(id, "full")
   }
 }
 

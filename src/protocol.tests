@@ -34,8 +34,8 @@ test "any bytes after the command get a reply" (bytes: List<u8>) {
   expect parse(concat(["ride ", bytes])) is not none
 }
 
-expect answer_text("a", :assigned(25, 1500)) == "assigned a Z 1500\n"
-expect answer_text("a", :busy) == "refused a busy\n"
+expect answer_text("a", :decided(:assigned(25, 1500))) == "assigned a Z 1500\n"
+expect answer_text("a", :decided(:busy)) == "refused a busy\n"
 expect answer_text("a", :full) == "refused a full\n"
-expect parse(answer_text("a", :assigned(0, 0))) is none
+expect parse(answer_text("a", :decided(:assigned(0, 0)))) is none
 expect parse(answer_text("a", :full)) is none
