@@ -1,68 +1,48 @@
-// The server's state. It answers each request once, and gives that answer again when it's repeated.
-import shared_state { SharedState, Table, Visitor }
+// The server's state. It has each new request decided once, keeps that decision in the ledger for
+// when the request is repeated, and counts what the report shows.
+import shared_state { SharedState, Visitor }
 import ./bank { Bank }
 import ./decision { Decision, carries_out, decide, head_count, is_fair, tells_true_wait }
+import ./ledger {
+  Ledger, blames_time, decision_for, has_owner, is_id_reused, is_new_request, records,
+  request_count,
+}
 import ./tally { Tally }
 import ./tower { Tower }
 import ./trip { Request }
 import ./walking { Walking }
 
-// An answer is never forgotten, since a late copy of its request would then be a second party.
-const max_requests = 1_000_000
-
 pub shared port Shared = SharedState<Dispatcher>
 
-// A request that's `id_reused` or `full` is skipped, which means that it's never decided.
+// A request that's `id_reused` or `full` is skipped. It's neither decided nor remembered, so it
+// counts again if it's sent again.
 pub type Answer = decided(Decision) | id_reused | full
-
-spec fn blames_time(decision: Decision) -> Bool {
-  decision is :flawed(:bad_time) | :too_far_ahead | :too_far_behind
-}
-
-data Exchange { request: Request, answer: Decision }
 
 pub type Dispatcher {
   bank: Bank,
-  walking: Frozen<Walking> = Frozen.of(Walking {}),  // so that a request's draft doesn't copy it
-  owners: Table<Text, Exchange> = Table(),  // the request that last took each id
-  non_owners: Table<(Text, Request), Decision> = Table(),  // those that lost their id, or took none
+  walking: Frozen<Walking>,  // so that a request's draft doesn't copy it
+  ledger: Ledger,
   done: Tally = Tally.new(),  // the steps that have left the cars' plans
   refused: Int = 0,
   skipped: Int = 0,  // the replies that were `malformed`, `id_reused` or `full`
 }
-  claim @owners.size() + @non_owners.size() <= max_requests
-
-  // No id belongs to a request that was refused for its time.
-  claim every id: Text {
-    if @owners.get(id) is some(owner) { not blames_time(owner.answer) }
-  }
-
-  // No request is remembered twice.
-  claim every id: Text {
-    if @owners.get(id) is some(owner) { not @non_owners.has((id, owner.request)) }
-  }
-
-  // Each of an id's owners has a later time than those before it, so none can own it twice.
-  claim every id: Text {
-    every request: Request {
-      if @non_owners.get((id, request)) is some(answer) and not blames_time(answer) {
-        @bank.tower.reuse_ids_after_ms is not none
-          and @owners.get(id) is some(owner)
-          and request.time < owner.request.time
-      }
-    }
-  }
+  claim @ledger.reuse_ids_after_ms == @bank.tower.reuse_ids_after_ms
 
   // The clock has started exactly when somebody has been given a car.
   claim if @bank.has_started { head_count(@bank, @done) > 0 } else { head_count(@bank, @done) == 0 }
 
-  // Whatever methods are added, none changes the settings, turns the clock back or forgets an
-  // answer.
+  // Whatever methods are added, none changes the settings or turns the clock back.
   claim every method {
-    @bank.tower == old @bank.tower and @bank.clock >= old @bank.clock and every id: Text {
+    @bank.tower == old @bank.tower and identical(@walking, old @walking)
+  }
+  claim every method { @bank.clock >= old @bank.clock }
+
+  // No decision is forgotten.
+  claim every method {
+    every id: Text {
       every request: Request {
-        if answer_given(old self, id, request) is some(answer) {
-          answer_given(self, id, request) == answer
+        if decision_for(old @ledger, id, request) is some(decision) {
+          decision_for(@ledger, id, request) == decision
         }
       }
     }
@@ -72,12 +52,10 @@ pub type Dispatcher {
   claim every method {
     every id: Text {
       every request: Request {
-        if is_id_reused(old self, id, request) { is_id_reused(self, id, request) }
+        if is_id_reused(old @ledger, id, request) { is_id_reused(@ledger, id, request) }
       }
     }
   }
-
-  claim every method { identical(@walking, old @walking) }
 
   // Once anybody has been given a car, the clock never jumps by more than the longest gap.
   claim every method {
@@ -90,49 +68,39 @@ pub type Dispatcher {
   claim every method {
     every id: Text {
       every request: Request {
-        if answer_given(old self, id, request) is none
-            and answer_given(self, id, request) is some(:assigned(_, _)) {
+        if decision_for(old @ledger, id, request) is none
+            and decision_for(@ledger, id, request) is some(:assigned(_, _)) {
           request.time >= @bank.clock - @bank.tower.longest_lag_ms
         }
       }
     }
   }
 
-fn Dispatcher.visit_tables(edit self, edit visitor: Visitor) {
-  @owners.visit(edit visitor)
-  @non_owners.visit(edit visitor)
+fn Dispatcher.new(tower: Tower, take walking: Walking) -> Dispatcher {
+  Dispatcher {
+    bank: Bank(tower),
+    walking: Frozen.of(walking),
+    ledger: Ledger(tower.reuse_ids_after_ms),
+  }
 }
+
+fn Dispatcher.visit_tables(edit self, edit visitor: Visitor) { @ledger.visit_tables(edit visitor) }
 
 pub fn new(tower: Tower, take walking: Walking) -> SharedState<Dispatcher> {
-  shared_state.new(
-    Dispatcher { bank: Bank(tower), walking: Frozen.of(walking) },
-    Dispatcher.visit_tables,
-  )
+  shared_state.new(Dispatcher(tower, walking), Dispatcher.visit_tables)
 }
 
-// What this very request was first told, whoever has its id now.
-spec fn answer_given(dispatcher: Dispatcher, id: Str, request: Request) -> Decision? {
-  if dispatcher.owners.get(id) is some(owner) and owner.request == request { return owner.answer }
-  dispatcher.non_owners.get((id, request))
-}
-
-// How many requests count toward the million.
-spec fn request_count(dispatcher: Dispatcher) -> Int {
-  dispatcher.owners.size() + dispatcher.non_owners.size()
-}
-
-// The id was never used, or the request is late enough after the one that last took it.
-spec fn finds_id_free(dispatcher: Dispatcher, id: Str, request: Request) -> Bool {
-  owner = dispatcher.owners.get(id) else return true
-  dispatcher.bank.tower.reuse_ids_after_ms is some(gap) and request.time >= owner.request.time + gap
-}
-
-spec fn is_new_request(dispatcher: Dispatcher, id: Str, request: Request) -> Bool {
-  finds_id_free(dispatcher, id, request) and answer_given(dispatcher, id, request) is none
-}
-
-spec fn is_id_reused(dispatcher: Dispatcher, id: Str, request: Request) -> Bool {
-  not finds_id_free(dispatcher, id, request) and answer_given(dispatcher, id, request) is none
+// The request is only refused for a reason that's true, and the cars do just what it's told. The
+// report counts it once, as its people or as a refusal.
+spec fn decides(was: Dispatcher, now: Dispatcher, request: Request, decision: Decision) -> Bool {
+  has_car = decision is :assigned(_, _)
+  more_people = head_count(now.bank, now.done) - head_count(was.bank, was.done)
+  is_fair(was.walking.value, was.bank, now.bank, request, decision)
+    and carries_out(was.walking.value, was.bank, now.bank, request, decision)
+    and tells_true_wait(was.walking.value, now.bank, request, decision)
+    and more_people == (if has_car { request.people } else { 0 })
+    and now.refused - was.refused == (if has_car { 0 } else { 1 })
+    and now.skipped == was.skipped
 }
 
 spec fn only_skips(was: Dispatcher, now: Dispatcher) -> Bool {
@@ -140,105 +108,50 @@ spec fn only_skips(was: Dispatcher, now: Dispatcher) -> Bool {
 }
 
 pub fn Dispatcher.answer(edit self, id: Str, request: Request) -> Answer {
-  spec is_new = is_new_request(old self, id, request)
-
   // A retransmitted request gets the same answer, and changes nothing.
-  claim if answer_given(old self, id, request) is some(earlier) {
+  claim if decision_for(old @ledger, id, request) is some(earlier) {
     result == :decided(earlier) and identical(self, old self)
   }
 
-  // Any other request whose id isn't free is refused.
-  claim if is_id_reused(old self, id, request) { result is :id_reused }
-
-  // Each `id_reused` or `full` counts as skipped, and changes nothing else. No other answer counts.
-  claim if result is :id_reused | :full {
-    only_skips(old self, self)
-  } else {
-    @skipped == old @skipped
+  // Any other request whose id isn't free is skipped.
+  claim if is_id_reused(old @ledger, id, request) {
+    result is :id_reused and only_skips(old self, self)
   }
 
-  // Any other new request is remembered, and counts toward the million.
-  claim if is_new and result is :decided(decision) {
-    answer_given(self, id, request) == decision
-      and request_count(self) == request_count(old self) + 1
-  }
-
-  // It also takes its id, unless it's refused for its time.
-  claim if is_new and result is :decided(decision) and not blames_time(decision) {
-    @owners.get(id) == Exchange { request, answer: decision }
-  } else {
-    @owners.get(id) == (old @owners).get(id)
-  }
-
-  claim every other: Text {
-    other == id or @owners.get(other) == (old @owners).get(other)
+  // A new request is decided and remembered, unless a million have been.
+  claim if is_new_request(old @ledger, id, request) {
+    if request_count(old @ledger) < 1_000_000 {
+      result is :decided(decision)
+        and decides(old self, self, request, decision)
+        and records(old @ledger, @ledger, id, request, decision)
+    } else {
+      result is :full and only_skips(old self, self)
+    }
   }
 
   // A request that's refused for its time never makes another one `id_reused`.
   claim if result is :decided(decision) and blames_time(decision) {
     every other_id: Text {
       every other: Request {
-        if is_id_reused(self, other_id, other) { is_id_reused(old self, other_id, other) }
+        if is_id_reused(@ledger, other_id, other) { is_id_reused(old @ledger, other_id, other) }
       }
     }
   }
 
-  // A new request is decided, unless a million have been.
-  claim if is_new {
-    if request_count(old self) < 1_000_000 { result is :decided(_) } else { result is :full }
-  }
-
-  // It's only refused for a reason that's true. Its party is added once, and nobody else is
-  // dropped, moved or promised another time.
-  claim if is_new and result is :decided(decision) {
-    is_fair(@walking.value, old @bank, @bank, request, decision)
-      and carries_out(@walking.value, old @bank, @bank, request, decision)
-      and tells_true_wait(@walking.value, @bank, request, decision)
-  }
-
-  // The report counts it once, as its people or as a refusal.
-  claim if is_new and result is :decided(decision) {
-    more_people = head_count(@bank, @done) - head_count(old @bank, old @done)
-    more_refused = @refused - old @refused
-    if decision is :assigned(_, _) {
-      more_people == request.people and more_refused == 0
-    } else {
-      more_people == 0 and more_refused == 1
+  answer: Answer = match @ledger.look_up(id, request) {
+    :retransmitted(decision) => :decided(decision)
+    :id_reused => :id_reused
+    :new if @ledger.is_full() => :full
+    :new => {
+      decision = decide(edit @bank, edit @done, @walking.value, request)
+      if decision is not :assigned(_, _) { @refused += 1 }
+      @ledger.record(id, request, decision)
+      :decided(decision)
     }
   }
 
-  if @non_owners.get((id, request)) is some(answer) { return :decided(answer) }
-  if @owners.get(id) is some(owner) {
-    if owner.request == request { return :decided(owner.answer) }
-    if not is_free_again(@bank.tower, owner.request, request) {
-      @skip()
-      return :id_reused
-    }
-  }
-
-  if @owners.size() + @non_owners.size() >= max_requests {
-    @skip()
-    return :full
-  }
-
-  answer = decide(edit @bank, edit @done, @walking.value, request)
-  if answer is not :assigned(_, _) { @refused += 1 }
-  if takes_id(answer) {
-    if @owners.get(id) is some(owner) { @non_owners.put((id, owner.request), owner.answer) }
-    @owners.put(id, Exchange { request, answer })
-  } else {
-    @non_owners.put((id, request), answer)
-  }
-
-  :decided(answer)
-}
-
-// An id is free again by its owner's time, so a time that isn't believed mustn't own one.
-fn takes_id(answer: Decision) -> Bool {
-  match answer {
-    :flawed(:bad_time) | :too_far_ahead | :too_far_behind => false
-    :assigned(_, _) | :flawed(_) | :no_such_keypad | :busy => true
-  }
+  if answer is :id_reused | :full { @skip() }
+  answer
 }
 
 // Counts a line that's refused without being remembered.
@@ -256,9 +169,9 @@ pub fn free_id_is_like_new(
   unused_id: Str,
   request: Request,
 ) -> Bool {
-  claim if is_new_request(dispatcher, id, request)
-      and is_new_request(dispatcher, unused_id, request)
-      and not dispatcher.owners.has(unused_id) {
+  claim if is_new_request(dispatcher.ledger, id, request)
+      and is_new_request(dispatcher.ledger, unused_id, request)
+      and not has_owner(dispatcher.ledger, unused_id) {
     result
   }
 
@@ -266,11 +179,6 @@ pub fn free_id_is_like_new(
   reused.answer(id, request) == fresh.answer(unused_id, request)
     and (reused.bank, reused.done) == (fresh.bank, fresh.done)
     and (reused.refused, reused.skipped) == (fresh.refused, fresh.skipped)
-}
-
-// The request's time hasn't been checked, so the difference may not fit in an Int.
-fn is_free_again(tower: Tower, owner: Request, request: Request) -> Bool {
-  tower.reuse_ids_after_ms is some(gap) and i128(request.time) - owner.time >= gap
 }
 
 pub data Report { tally: Tally, refused: Int, skipped: Int }

@@ -5,7 +5,7 @@ import ./model { Model }
 import ./protocol { answer_text, report_text }
 
 fn with_one_car(tower: Tower = small) -> Dispatcher {
-  Dispatcher { bank: Bank(Tower { ..tower, cars: 1 }) }
+  Dispatcher(Tower { ..tower, cars: 1 }, Walking {})
 }
 
 const any_lag = Tower { ..small, longest_lag_ms: 1_000_000_000_000_000 }
@@ -83,7 +83,7 @@ test "a random crowd gets the model's answers, plans and reports" (seed: u64) {
   var rng = random.new(seed)
   tower = random_tower(edit rng)
   walking = random_walking(edit rng, tower)
-  var dispatcher = Dispatcher { bank: Bank(tower), walking: Frozen.of(walking) }
+  var dispatcher = Dispatcher(tower, walking)
   var model = Model(tower, walking)
   for ask in random_asks(edit rng, tower, walking) { ask_both(edit dispatcher, edit model, ask) }
 }
@@ -92,7 +92,7 @@ test "a random crowd that finds the plans full gets the model's answers too" (se
   var rng = random.new(seed)
   tower = Tower { ..random_tower(edit rng), cars: 1, floor_ms: 10 }
   walking = random_walking(edit rng, tower)
-  var dispatcher = Dispatcher { bank: Bank(tower), walking: Frozen.of(walking) }
+  var dispatcher = Dispatcher(tower, walking)
   var model = Model(tower, walking)
   asks = random_asks(edit rng, tower, walking)
   request = Request { time: asks[0].request.time, from: 0, to: 5, people: tower.capacity }
