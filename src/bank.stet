@@ -2,7 +2,8 @@
 import ./car { Car, Offer, is_offer_of }
 import ./route
 import ./rules {
-  adds_trip, can_reach, is_on_its_way, people_picked_up, position_before, waits_its_turn,
+  adds_trip, can_reach, is_on_its_way, joins_line, people_picked_up, position_before,
+  reaches_car_at,
 }
 import ./step { Step }
 import ./tower { Tower }
@@ -84,8 +85,8 @@ pub fn Bank.advance(edit self, time: Time) -> List<Step> {
   done
 }
 
-// `pickup` and `dropoff` say where the trip went in the car's plan.
-pub data Assignment { car: Size, wait: Int, pickup: Size, dropoff: Size }
+// `pickup_step` and `dropoff_step` are the indexes of the party's steps in the car's new plan.
+pub data Assignment { car: Size, wait: Int, pickup_step: Size, dropoff_step: Size }
 
 // Adds the trip to the car where it costs least, or the first of those that tie. Returns none if
 // every car's plan is full. `walks` has the party's walk to each car.
@@ -101,17 +102,19 @@ pub fn Bank.assign(edit self, trip: Trip, walks: [Int]) -> Assignment? {
   claim if result is some(chosen) {
     was = (old @cars)[chosen.car].route
     now = @cars[chosen.car].route
-    adds_trip(was.steps, now.steps, trip, chosen.pickup, chosen.dropoff)
+    adds_trip(was.steps, now.steps, trip, chosen.pickup_step, chosen.dropoff_step - 1)
       and now.start == was.start
-      and now.steps[chosen.pickup].at == trip.time + chosen.wait
+      and now.steps[chosen.pickup_step].at == trip.time + chosen.wait
       and trip.time + chosen.wait >= @clock
-      and now.steps[chosen.pickup].call.reaches == max(trip.time + walks[chosen.car], @clock)
   }
 
-  // It only passes those at its stop who reach the car after it.
+  spec reaches = walks.map(walk => reaches_car_at(trip.time, walk, old @clock))
+
+  // The party has its walk to that car, and only passes those at its stop who get there after it.
   claim if result is some(chosen) {
-    reaches = max(trip.time + walks[chosen.car], @clock)
-    waits_its_turn((old @cars)[chosen.car].route.steps, chosen.pickup, trip.from, reaches)
+    was = (old @cars)[chosen.car].route
+    now = @cars[chosen.car].route
+    joins_line(was.steps, now.steps, chosen.pickup_step, reaches[chosen.car])
   }
 
   claim every i, each in @cars { result?.car == i or each == (old @cars)[i] }
@@ -122,8 +125,7 @@ pub fn Bank.assign(edit self, trip: Trip, walks: [Int]) -> Assignment? {
   for i, each in @cars {
     // The best offer so far is `best_car`'s.
     invariant if best is some(offer) {
-      best_car < i
-        and is_offer_of(offer, @cars[best_car], trip, max(trip.time + walks[best_car], @clock))
+      best_car < i and is_offer_of(offer, @cars[best_car], trip, reaches[best_car])
     }
 
     // There's one unless all the cars so far were full.
@@ -141,5 +143,5 @@ pub fn Bank.assign(edit self, trip: Trip, walks: [Int]) -> Assignment? {
   wait = car.route.steps[pickup].at - trip.time
   @cars[best_car] = car
   @has_started = true
-  Assignment { car: best_car, wait, pickup, dropoff }
+  Assignment { car: best_car, wait, pickup_step: pickup, dropoff_step: dropoff + 1 }
 }

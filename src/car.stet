@@ -1,7 +1,7 @@
 // One car, and the search for the cheapest place for a trip in its plan.
 import ./riders { drops_everyone_off, places_taken_by }
 import ./route { Route }
-import ./rules { adds_trip, places_taken, position_before, waits_its_turn }
+import ./rules { adds_trip, joins_line, places_taken, position_before }
 import ./step { Step }
 import ./tower { Tower }
 import ./trip { Trip, places_of }
@@ -74,13 +74,12 @@ pub data Offer { car: Car, pickup: Size, dropoff: Size, cost: i128 }
 pub spec fn is_offer_of(offer: Offer, car: Car, trip: Trip, reaches: Int) -> Bool {
   (offer.car.route.tower, offer.car.route.start) == (car.route.tower, car.route.start)
     and adds_trip(car.route.steps, offer.car.route.steps, trip, offer.pickup, offer.dropoff)
-    and offer.car.route.steps[offer.pickup].call.reaches == reaches
-    and waits_its_turn(car.route.steps, offer.pickup, trip.from, reaches)
+    and joins_line(car.route.steps, offer.car.route.steps, offer.pickup, reaches)
 }
 
 // Tries each place to pick up a party that gets to the car at `reaches`, and returns the cheapest,
 // or the earliest of those that tie.
-pub fn Car.best_offer(self, trip: Trip, reaches: Int = 0) -> Offer? {
+pub fn Car.best_offer(self, trip: Trip, reaches: Int) -> Offer? {
   claim if result is some(offer) { is_offer_of(offer, self, trip, reaches) }
   claim if places_of(@route.tower, trip) <= @route.tower.capacity { (result is none) == @is_full() }
 
@@ -117,7 +116,8 @@ fn would_jump_line(later: [Step], trip: Trip, reaches: Int) -> Bool {
   for step in later {
     call = step.call
     if call.floor() != trip.from { return false }
-    if call.move is :alight or call.reaches <= reaches { return true }
+    :board(other_reaches) = call.move else return true
+    if other_reaches <= reaches { return true }
   }
 
   false
@@ -133,7 +133,7 @@ fn last_dropoff(steps: [Step], trip: Trip, pickup: Size) -> Size {
   for i in pickup..steps.size {
     call = steps[i].call
     is_between = min(floor, trip.to) <= call.floor() <= max(floor, trip.to)
-    boards_at_destination = call.floor() == trip.to and call.move is :board
+    boards_at_destination = call.floor() == trip.to and call.move is :board(_)
     if call.trip.is_up() != trip.is_up() or not is_between or boards_at_destination { return i }
     floor = call.floor()
   }
@@ -148,7 +148,7 @@ fn cost(route: Route) -> i128 {
   var total: i128 = 0
   for i, step in route.steps {
     // A party's time to its destination includes its wait, so that counts once already.
-    weight = if step.call.move is :board { tower.wait_weight - 1 } else { 1 }
+    weight = if step.call.move is :board(_) { tower.wait_weight - 1 } else { 1 }
     trip = step.call.trip
     total += i128(weight * trip.people) * (step.at - trip.time)
 

@@ -4,7 +4,7 @@ import ./tower { People }
 fn car_with(trips: [Trip], tower: Tower = small) -> Car {
   var car = Car(tower)
   for trip in trips {
-    car = (car.best_offer(trip) else panic("the car has room")).car
+    car = (car.best_offer(trip, reaches: 0) else panic("the car has room")).car
   }
 
   car
@@ -14,7 +14,7 @@ fn car_with(trips: [Trip], tower: Tower = small) -> Car {
 fn Car.plan(self) -> Text {
   @route.steps
     .map(step => {
-      "{step.after.floor}{if step.call.move is :board { "+" } else { "-" }}{step.call.trip.people}"
+      "{step.after.floor}{if step.call.move is :board(_) { "+" } else { "-" }}{step.call.trip.people}"
     })
     .join(" ")
 }
@@ -48,10 +48,10 @@ test "people get off before others get on" {
 }
 
 test "an offer costs the party's time, its stops and the delay to others" {
-  expect Car(small).best_offer(party(0, 9, time: 100))?.cost == 10_110 + 2 * 10_000
-  expect car_with([party(0, 9)]).best_offer(party(0, 9))?.cost == 10_230 + 10
-  expect car_with([party(0, 9)]).best_offer(party(0, 5))?.cost == 6220 + 1020 + 10_000
-  expect Car(Tower { ..small, wait_weight: 3 }).best_offer(party(2, 3))?.cost
+  expect Car(small).best_offer(party(0, 9, time: 100), reaches: 0)?.cost == 10_110 + 2 * 10_000
+  expect car_with([party(0, 9)]).best_offer(party(0, 9), reaches: 0)?.cost == 10_230 + 10
+  expect car_with([party(0, 9)]).best_offer(party(0, 5), reaches: 0)?.cost == 6220 + 1020 + 10_000
+  expect Car(Tower { ..small, wait_weight: 3 }).best_offer(party(2, 3), reaches: 0)?.cost
     == 3 * 2200 + 2010 + 2 * 10_000
 }
 

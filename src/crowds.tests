@@ -20,8 +20,11 @@ fn heading(trip: Trip) -> Int { (trip.to - trip.from).sign() }
 
 fn event_of(tower: Tower, step: Step) -> Event {
   deadline = step.call.promised + tower.allowance_ms
-  reaches = step.call.reaches
-  Event { trip: step.call.trip, is_boarding: step.call.move is :board, deadline, reaches }
+  trip = step.call.trip
+  match step.call.move {
+    :board(reaches) => Event { trip, is_boarding: true, deadline, reaches }
+    :alight => Event { trip, is_boarding: false, deadline }
+  }
 }
 
 // The parties that are in a car with these events still to come.
@@ -160,7 +163,7 @@ fn advance_and_record(edit bank: Bank, edit journals: List<Journal>, time: Int) 
 fn audit(tower: Tower, take journal: Journal) {
   var aboard = List<Trip>(), floor: Int = tower.lobby, free_at = 0, door_time = 0
   for step in journal.done {
-    event = Event { trip: step.call.trip, is_boarding: step.call.move is :board }
+    event = Event { trip: step.call.trip, is_boarding: step.call.move is :board(_) }
     expect may_carry(tower, aboard, floor, event.floor())
     travel = door_time + (event.floor() - floor).abs() * tower.floor_ms + tower.door_open_ms
     expect step.at >= if event.floor() == floor { free_at } else { free_at + travel }
@@ -187,7 +190,7 @@ test "what the cars go on to do is possible, and keeps every promise" (seed: u64
     chosen = bank.assign(trip, walks) else panic("the cars have room")
     expect chosen.wait >= walks[chosen.car]
 
-    arrival = bank.cars[chosen.car].route.steps[chosen.dropoff + 1].at
+    arrival = bank.cars[chosen.car].route.steps[chosen.dropoff_step].at
     journals[chosen.car].told.push((Event { trip, is_boarding: true }, trip.time + chosen.wait))
     journals[chosen.car].told.push((Event { trip, is_boarding: false }, arrival))
   }

@@ -1,7 +1,7 @@
 // What a new request is told, and what it does to the cars. Nothing here depends on its id.
 import ./bank { Bank, has_done, only_loses_due_steps, people_waiting }
 import ./car { Car }
-import ./rules { adds_trip, waits_its_turn }
+import ./rules { adds_trip, joins_line, reaches_car_at }
 import ./step { Step }
 import ./tally { Tally }
 import ./trip { Flaw, Request, has_flaw, is_trip_for, makes_sense }
@@ -16,7 +16,7 @@ pub type Decision =
   | busy
 
 spec fn picks_up(step: Step, request: Request, wait: Int) -> Bool {
-  step.call.move is :board
+  step.call.move is :board(_)
     and is_trip_for(step.call.trip, request)
     and step.call.promised == request.time + wait
 }
@@ -33,10 +33,10 @@ spec fn gains_party(
 ) -> Bool {
   steps = now.route.steps
   done = was.route.steps.size + 2 - steps.size
+  reaches = reaches_car_at(request.time, walk, clock)
   has_done(was, now, done, clock) and any pickup in 0..steps.size {
     picks_up(steps[pickup], request, wait)
-      and steps[pickup].call.reaches == max(request.time + walk, clock)
-      and waits_its_turn(was.route.steps[done..], pickup, request.from, steps[pickup].call.reaches)
+      and joins_line(was.route.steps[done..], steps, pickup, reaches)
       and any dropoff in 0..steps.size {
         adds_trip(was.route.steps[done..], steps, steps[pickup].call.trip, pickup, dropoff)
       }

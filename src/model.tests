@@ -2,7 +2,7 @@
 // which crowds.tests checks, and shares no other code with the server.
 import ./bank { Bank }
 import ./draws { Ask, room_for }
-import ./step { Move, Step }
+import ./step { Step }
 import ./tower { Tower }
 import ./trip { Request, Trip }
 import ./walking { Walking }
@@ -99,8 +99,8 @@ fn mistake(tower: Tower, request: Request) -> Text? {
 
 pub fn Model.report(self) -> Text {
   steps = @done + @bank.cars.flat_map(car => copy car.route.steps)
-  waits = each_persons_time(steps, :board)
-  journeys = each_persons_time(steps, :alight)
+  waits = each_persons_time(steps.filter(step => step.call.move is :board(_)))
+  journeys = each_persons_time(steps.filter(step => step.call.move is :alight))
   delays = steps.map(step => step.at - step.call.promised)
   refused = @first_replies.count(((_, reply)) => reply.starts_with("refused"))
   "totals people={waits.size} mean_wait={mean(waits)} longest_wait={waits.max() else 0}"
@@ -109,10 +109,8 @@ pub fn Model.report(self) -> Text {
 }
 
 // Lists, for each person, the time from their request until they get on, or off.
-fn each_persons_time(steps: [Step], move: Move) -> List<Int> {
-  steps
-    .filter(step => step.call.move == move)
-    .flat_map(step => List.filled(step.call.trip.people, step.at - step.call.trip.time))
+fn each_persons_time(steps: [Step]) -> List<Int> {
+  steps.flat_map(step => List.filled(step.call.trip.people, step.at - step.call.trip.time))
 }
 
 fn mean(times: [Int]) -> Int { times.sum() / max(times.size, 1) }

@@ -20,7 +20,9 @@ pub type Route {
   claim every step in @steps { step.at <= step.call.promised + @tower.allowance_ms }
 
   // Nobody gets on before they've reached the car.
-  claim every step in @steps { step.at >= step.call.reaches }
+  claim every step in @steps {
+    if step.call.move is :board(reaches) { step.at >= reaches }
+  }
 
 // Returns the route of an empty car that's waiting at the lobby, with its doors closed.
 pub fn Route.new(tower: Tower) -> Route {
@@ -42,18 +44,18 @@ fn Route.push(edit self, call: Call) -> Bool {
 }
 
 // Like `push`, for a party that's new, and so is promised whatever time it gets.
-fn Route.push_new(edit self, trip: Trip, move: Move, reaches: Int = 0) -> Bool {
-  floor = if move is :board { trip.from } else { trip.to }
-  @push(Call { trip, move, promised: max(@end().ready_at(@tower, floor), reaches), reaches })
+fn Route.push_new(edit self, trip: Trip, move: Move) -> Bool {
+  floor = if move is :board(_) { trip.from } else { trip.to }
+  @push(Call { trip, move, promised: move.starts_at(@end().ready_at(@tower, floor)) })
 }
 
 // Returns this route with the trip's party getting on before the step at `pickup`, and off before
 // the one at `dropoff`. It gets to the car at `reaches`. Returns none if that would break a rule.
-pub fn Route.with_trip(self, trip: Trip, pickup: Size, dropoff: Size, reaches: Int = 0) -> Route? {
+pub fn Route.with_trip(self, trip: Trip, pickup: Size, dropoff: Size, reaches: Int) -> Route? {
   require pickup <= dropoff <= @steps.size
   claim if result is some(route) {
     adds_trip(@steps, route.steps, trip, pickup, dropoff)
-      and route.steps[pickup].call.reaches == reaches
+      and route.steps[pickup].call.move == :board(reaches)
       and (route.tower, route.start) == (@tower, @start)
       and route.end().load == @end().load
   }
@@ -67,7 +69,7 @@ pub fn Route.with_trip(self, trip: Trip, pickup: Size, dropoff: Size, reaches: I
 
   // Most tries fail early, so the steps before the pickup are only copied at the end.
   var rest = Route { tower: @tower, start: @before(pickup) }
-  if not rest.push_new(trip, :board, reaches) { return none }
+  if not rest.push_new(trip, :board(reaches)) { return none }
   for i in pickup..dropoff {
     invariant rest.steps.size == i - pickup + 1
       and rest.end().load == @before(i).load + places_of(@tower, trip)
@@ -79,7 +81,7 @@ pub fn Route.with_trip(self, trip: Trip, pickup: Size, dropoff: Size, reaches: I
   if not rest.push_new(trip, :alight) { return none }
   for i in dropoff..@steps.size {
     invariant rest.steps.size == i - pickup + 2 and rest.end().load == @before(i).load
-    invariant rules.is_new_promise(rest.steps[0], trip, :board)
+    invariant rules.is_new_promise(rest.steps[0], trip)
     invariant every k in dropoff..i { rest.steps[k - pickup + 2].call == @steps[k].call }
 
     if not rest.push(@steps[i].call) { return none }

@@ -5,49 +5,51 @@ fn Route.times(self) -> List<Int> { @steps.map(step => step.at) }
 test "a step leaves time for travel, doors and people" {
   var route = Route(small)
   trip = party(2, 7, people: 3)
-  expect route.push_new(trip, :board) and route.push_new(trip, :alight)
+  expect route.push_new(trip, :board(reaches: 0)) and route.push_new(trip, :alight)
   expect route.times() == [2000 + 200, 2200 + 30 + 500 + 300 + 5000 + 200]
 }
 
 test "parties at one floor share the doors, and a wheelchair takes longer both on and off" {
   var route = Route(small)
   first = Trip { ..party(0, 1, people: 2), wheelchairs: 1 }
-  expect route.push_new(first, :board) and route.push_new(party(0, 1), :board)
+  expect route.push_new(first, :board(reaches: 0))
+    and route.push_new(party(0, 1), :board(reaches: 0))
   expect route.push_new(first, :alight) and route.push_new(party(0, 1), :alight)
   expect route.times() == [200, 4220, 6230, 10_250]
 }
 
 test "a car can be filled, but not overfilled" {
   var route = Route(small)
-  expect route.push_new(party(0, 5, people: 3), :board)
-  expect not route.push_new(party(0, 5, people: 2), :board)
-  expect route.push_new(party(0, 5), :board)
+  expect route.push_new(party(0, 5, people: 3), :board(reaches: 0))
+  expect not route.push_new(party(0, 5, people: 2), :board(reaches: 0))
+  expect route.push_new(party(0, 5), :board(reaches: 0))
   expect route.end().load == 4
 }
 
 test "a party can be late by the allowance, and no more" {
   var route = Route(small)
-  expect not route.push(Call { trip: party(9, 0), move: :board, promised: 4199 })
-  expect route.push(Call { trip: party(9, 0), move: :board, promised: 4200 })
+  expect not route.push(Call { trip: party(9, 0), move: :board(reaches: 0), promised: 4199 })
+  expect route.push(Call { trip: party(9, 0), move: :board(reaches: 0), promised: 4200 })
 }
 
 test "a car only turns around when it's empty" {
   var route = Route(small)
-  expect route.push_new(party(3, 8), :board)
-  expect not route.push_new(party(2, 8), :board)
-  expect not route.push_new(party(5, 4), :board)
+  expect route.push_new(party(3, 8), :board(reaches: 0))
+  expect not route.push_new(party(2, 8), :board(reaches: 0))
+  expect not route.push_new(party(5, 4), :board(reaches: 0))
   expect route.push_new(party(3, 8), :alight)
-  expect route.push_new(party(5, 4), :board)
-  expect not route.push_new(party(6, 4), :board)
+  expect route.push_new(party(5, 4), :board(reaches: 0))
+  expect not route.push_new(party(6, 4), :board(reaches: 0))
 }
 
 // One person goes from the lobby to floor 10.
 fn route_to_ten(tower: Tower = small) -> Route {
-  Route(tower).with_trip(party(0, 10), 0, 0) else panic("an empty car takes anyone")
+  Route(tower).with_trip(party(0, 10), 0, 0, reaches: 0) else panic("an empty car takes anyone")
 }
 
 test "a trip that's put in the middle delays the later steps, and keeps their promises" {
-  route = route_to_ten().with_trip(party(0, 5), 1, 1) else panic("it's within the allowance")
+  route =
+    route_to_ten().with_trip(party(0, 5), 1, 1, reaches: 0) else panic("it's within the allowance")
   expect route.times() == [200, 210, 6220, 12_230]
   expect route.steps.map(step => step.call.promised) == [200, 210, 6220, 11_210]
 }
@@ -55,15 +57,15 @@ test "a trip that's put in the middle delays the later steps, and keeps their pr
 test "delays add up against the allowance" {
   // Each new stop costs the first rider 1020 ms.
   var route = route_to_ten(Tower { ..small, allowance_ms: 2039 })
-  route = route.with_trip(party(0, 5), 1, 1) else panic("it's within the allowance")
-  expect route.with_trip(party(0, 7), 2, 3) is none
-  expect route.with_trip(party(0, 5), 2, 3) is not none
+  route = route.with_trip(party(0, 5), 1, 1, reaches: 0) else panic("it's within the allowance")
+  expect route.with_trip(party(0, 7), 2, 3, reaches: 0) is none
+  expect route.with_trip(party(0, 5), 2, 3, reaches: 0) is not none
 }
 
 test "a trip can't overfill the car at a later stop" {
-  route = Route(small).with_trip(party(5, 9, people: 4), 0, 0) else panic("they fit")
-  expect route.with_trip(party(0, 7), 0, 1) is none
-  expect route.with_trip(party(0, 5), 0, 0) is not none
+  route = Route(small).with_trip(party(5, 9, people: 4), 0, 0, reaches: 0) else panic("they fit")
+  expect route.with_trip(party(0, 7), 0, 1, reaches: 0) is none
+  expect route.with_trip(party(0, 5), 0, 0, reaches: 0) is not none
 }
 
 // Returns when a party that asks at `now` would get on, if it went first.

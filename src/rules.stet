@@ -1,19 +1,19 @@
 // The terms that the claims are written in. They call none of the planning code, so that one slip
 // can't change both.
-import ./step { Call, Move, Position, Step }
+import ./step { Call, Position, Step }
 import ./tower { Tower }
 import ./trip { Trip, places_of }
 
 pub spec fn floor_of(call: Call) -> Int {
   match call.move {
-    :board => call.trip.from
+    :board(_) => call.trip.from
     :alight => call.trip.to
   }
 }
 
 pub spec fn load_change(tower: Tower, call: Call) -> Int {
   match call.move {
-    :board => places_of(tower, call.trip)
+    :board(_) => places_of(tower, call.trip)
     :alight => -places_of(tower, call.trip)
   }
 }
@@ -33,8 +33,9 @@ pub spec fn earliest_time(tower: Tower, before: Position, floor: Int) -> Int {
 pub spec fn is_timed(tower: Tower, before: Position, step: Step) -> Bool {
   trip = step.call.trip
   transfer = trip.people * tower.person_ms + trip.wheelchairs * tower.wheelchair_ms
+  ready = earliest_time(tower, before, step.after.floor)
   step.after.floor == floor_of(step.call)
-    and step.at == max(earliest_time(tower, before, step.after.floor), step.call.reaches)
+    and step.at == (if step.call.move is :board(reaches) { max(ready, reaches) } else { ready })
     and step.after.is_open
     and step.after.opens == step.at + transfer
     and step.after.leaves == step.after.opens + tower.door_hold_ms + tower.door_close_ms
@@ -61,18 +62,19 @@ pub spec fn follows(tower: Tower, before: Position, step: Step) -> Bool {
     and keeps_direction(before, step)
 }
 
-pub spec fn is_new_promise(step: Step, trip: Trip, move: Move) -> Bool {
-  step.call.trip == trip and step.call.move == move and step.call.promised == step.at
+pub spec fn is_new_promise(step: Step, trip: Trip) -> Bool {
+  step.call.trip == trip and step.call.promised == step.at
 }
 
 // `now` has the calls of `was` in the same order and with the same promises, and just two more. The
-// trip's party gets on before `was[pickup]`, and then off before `was[dropoff]`, with no walk.
+// trip's party gets on before `was[pickup]`, and then off before `was[dropoff]`.
 pub spec fn adds_trip(was: [Step], now: [Step], trip: Trip, pickup: Int, dropoff: Int) -> Bool {
   0 <= pickup <= dropoff <= was.size
     and now.size == was.size + 2
-    and is_new_promise(now[pickup], trip, :board)
-    and is_new_promise(now[dropoff + 1], trip, :alight)
-    and now[dropoff + 1].call.reaches == 0
+    and now[pickup].call.move is :board(_)
+    and is_new_promise(now[pickup], trip)
+    and now[dropoff + 1].call.move is :alight
+    and is_new_promise(now[dropoff + 1], trip)
     and (every i in 0..pickup { now[i].call == was[i].call })
     and (every i in pickup..dropoff { now[i + 1].call == was[i].call })
     and (every i in dropoff..was.size { now[i + 2].call == was[i].call })
@@ -80,11 +82,23 @@ pub spec fn adds_trip(was: [Step], now: [Step], trip: Trip, pickup: Int, dropoff
 
 // A party that gets on at `floor` before `was[pickup]` reaches the car strictly before each party
 // that it passes at that stop.
-pub spec fn waits_its_turn(was: [Step], pickup: Int, floor: Int, reaches: Int) -> Bool {
+spec fn waits_its_turn(was: [Step], pickup: Int, floor: Int, reaches: Int) -> Bool {
   0 <= pickup and every i in pickup..was.size {
     is_at_same_stop = every k in pickup..=i { floor_of(was[k].call) == floor }
-    if is_at_same_stop and was[i].call.move is :board { reaches < was[i].call.reaches }
+    if is_at_same_stop and was[i].call.move is :board(other_reaches) { reaches < other_reaches }
   }
+}
+
+// A party gets to a car once it has walked there, or at the clock if its request came too late for
+// that.
+pub spec fn reaches_car_at(time: Int, walk: Int, clock: Int) -> Int { max(time + walk, clock) }
+
+// The new party at `now[pickup]` gets to the car at `reaches`, and waits its turn among `was`.
+pub spec fn joins_line(was: [Step], now: [Step], pickup: Int, reaches: Int) -> Bool {
+  now.get(pickup) is some(step)
+    and step.call.move is :board(planned)
+    and planned == reaches
+    and waits_its_turn(was, pickup, step.call.trip.from, reaches)
 }
 
 // Either the doors have to open before anyone can pass, or they have to close before it can move.
@@ -144,7 +158,7 @@ pub spec fn places_taken(tower: Tower, remaining: [Step]) -> Int {
 }
 
 pub spec fn people_getting_on(call: Call) -> Int {
-  if call.move is :board { call.trip.people } else { 0 }
+  if call.move is :board(_) { call.trip.people } else { 0 }
 }
 
 pub spec fn people_picked_up(steps: [Step]) -> Int {
@@ -158,4 +172,7 @@ pub proof fn adds_its_people(was: [Step], now: [Step], trip: Trip, pickup: Int, 
   others = now.without(dropoff + 1).without(pickup)
   prove others.map(step => people_getting_on(step.call))
     == was.map(step => people_getting_on(step.call))
+  prove people_picked_up(others) == people_picked_up(was)
+  prove people_picked_up(now.without(dropoff + 1)) == people_picked_up(now)
+  prove people_picked_up(now.without(dropoff + 1)) == people_picked_up(others) + trip.people
 }

@@ -4,11 +4,11 @@ import ./rules { allows_for_doors, earliest_time }
 import ./tower { Floor, Tower }
 import ./trip { Trip }
 
-pub type Move = board | alight
+// `reaches` is when the party has walked to the car. Getting off needs no walk.
+pub type Move = board(reaches: Int) | alight
 
 // What a car owes a party. `promised` is the time that was first planned, and never changes.
-// `reaches` is when the party has walked to the car, or 0 if it's getting off.
-pub data Call { trip: Trip, move: Move, promised: Int, reaches: Int = 0 }
+pub data Call { trip: Trip, move: Move, promised: Int }
 
 // Where a car is, and when it's free.
 pub data Position {
@@ -24,7 +24,15 @@ pub data Position {
 pub data Step { call: Call, at: Int, after: Position }
 
 pub fn Call.floor(self) -> Floor {
-  if @move is :board { @trip.from } else { @trip.to }
+  if @move is :board(_) { @trip.from } else { @trip.to }
+}
+
+// Returns when the party starts to get on or off a car that's ready for it at `ready`.
+pub fn Move.starts_at(self, ready: Int) -> Int {
+  match self {
+    :board(reaches) => max(ready, reaches)
+    :alight => ready
+  }
 }
 
 // Returns the earliest time that the car can be at `floor` with its doors open.
@@ -42,9 +50,9 @@ fn Position.would_turn_riders(self, call: Call) -> Bool {
 // Returns the step that serves `call` next, or none if that would break a rule.
 pub fn Position.serve(self, tower: Tower, call: Call) -> Step? {
   trip = call.trip
-  at = max(@ready_at(tower, call.floor()), call.reaches)
+  at = call.move.starts_at(@ready_at(tower, call.floor()))
   places = trip.places(tower)
-  load = if call.move is :board { @load + places } else { @load - places }
+  load = if call.move is :board(_) { @load + places } else { @load - places }
   if load > tower.capacity { return none }
   if at > call.promised + tower.allowance_ms { return none }
   if @would_turn_riders(call) { return none }

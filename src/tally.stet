@@ -21,7 +21,7 @@ pub fn Tally.add(edit self, steps: [Step]) {
     elapsed = step.at - trip.time
     @longest_delay = max(@longest_delay, step.at - step.call.promised)
     match step.call.move {
-      :board => {
+      :board(_) => {
         @people += trip.people
         @longest_wait = max(@longest_wait, elapsed)
         @total_wait += i128(elapsed) * trip.people
