@@ -20,6 +20,21 @@ fn ask(text: Str, keypad: Str = "keypad") -> Text {
   write_bytes(keypad, text, 1s).bytes().utf8_lossy()
 }
 
+// The whole text of a report, so that a test names only the figures that it's about, and still
+// checks them all. `waits` is the mean and the longest. The defaults are what people get if each
+// has a car to themselves from the lobby to floor 5.
+fn totals(
+  people: Int,
+  waits: (Int, Int) = (2000, 2000),
+  journey: Int = 18000,
+  delay: Int = 0,
+  refused: Int = 0,
+  skipped: Int = 0,
+) -> Text {
+  "totals people={people} mean_wait={waits.0} longest_wait={waits.1} mean_journey={journey}"
+    + " longest_delay={delay} refused={refused} skipped={skipped}\n"
+}
+
 test "a request gets a car and a wait, by the settings" {
   with_server(["--floor-ms", "1000", "--door-open-ms", "500"], () => {
     expect ask("ride a 0 3 12 1") == "assigned a A 3500\n"
@@ -65,9 +80,7 @@ test "with no allowance, even one more person's boarding is too much delay" {
   with_server(["--cars", "1", "--allowance-ms", "0"], () => {
     expect ask("ride a 0 0 5 1") == "assigned a A 2000\n"
     expect ask("ride b 0 0 5 1") == "assigned b A 34000\n"
-    expect ask("report")
-      == "totals people=2 mean_wait=18000 longest_wait=34000 mean_journey=34000"
-        + " longest_delay=0 refused=0 skipped=0\n"
+    expect ask("report") == totals(people: 2, waits: (18000, 34000), journey: 34000)
   })
 }
 
@@ -100,9 +113,7 @@ test "the same request, written another way, is a retransmission" {
     expect ask("ride a 0 0 5 1 0") == "assigned a A 2000\n"
     expect ask("ride a 000 0 05 1") == "assigned a A 2000\n"
     expect ask("ride a 0 0 5 1 1") == "refused a id_reused\n"
-    expect ask("report")
-      == "totals people=1 mean_wait=2000 longest_wait=2000 mean_journey=18000"
-        + " longest_delay=0 refused=0 skipped=1\n"
+    expect ask("report") == totals(people: 1, skipped: 1)
   })
 }
 
@@ -111,9 +122,7 @@ test "a copy gets its first wait after its pickup is put back, and the report ha
     expect ask("ride a 0 10 15 1") == "assigned a A 17000\n"
     expect ask("ride b 0 0 12 1") == "assigned b A 2000\n"
     expect ask("ride a 0 10 15 1") == "assigned a A 17000\n"
-    expect ask("report")
-      == "totals people=2 mean_wait=21000 longest_wait=40000 mean_journey=42250"
-        + " longest_delay=23000 refused=0 skipped=0\n"
+    expect ask("report") == totals(people: 2, waits: (21000, 40000), journey: 42250, delay: 23000)
   })
 }
 
@@ -136,9 +145,7 @@ test "an id is free at exactly the set time, which then counts from its new owne
     expect ask("ride a 60000 0 7 2") == "assigned a A 2000\n"
     expect ask("ride a 119999 0 9 1") == "refused a id_reused\n"
     expect ask("ride a 120000 0 9 1") == "assigned a A 2000\n"
-    expect ask("report")
-      == "totals people=4 mean_wait=2000 longest_wait=2000 mean_journey=21500"
-        + " longest_delay=0 refused=0 skipped=2\n"
+    expect ask("report") == totals(people: 4, journey: 21500, skipped: 2)
   })
 }
 
@@ -157,9 +164,7 @@ test "a request that's refused for its floors takes its id, and a malformed line
     expect ask("ride a 60001 0 5 1") == "refused a id_reused\n"
     expect ask("ride a 120000 0 5") == "refused a malformed\n"
     expect ask("ride a 120000 0 5 1") == "assigned a A 2000\n"
-    expect ask("report")
-      == "totals people=1 mean_wait=2000 longest_wait=2000 mean_journey=18000"
-        + " longest_delay=0 refused=2 skipped=3\n"
+    expect ask("report") == totals(people: 1, refused: 2, skipped: 3)
   })
 }
 
@@ -182,8 +187,7 @@ test "the two times decide whether an id is free, and not the clock" {
     expect ask("ride b 0 0 7 1") == "refused b id_reused\n"
     expect ask("ride a 60000 0 5 1") == "assigned a A 43000\n"
     expect ask("report")
-      == "totals people=3 mean_wait=15666 longest_wait=43000 mean_journey=32333"
-        + " longest_delay=1000 refused=0 skipped=2\n"
+      == totals(people: 3, waits: (15666, 43000), journey: 32333, delay: 1000, skipped: 2)
   })
 }
 
@@ -191,9 +195,7 @@ test "two parties with one id both ride, though the first hasn't left the lobby"
   with_server(["--cars", "1", "--reuse-ids-after-ms", "1000"], () => {
     expect ask("ride a 0 0 5 1") == "assigned a A 2000\n"
     expect ask("ride a 1000 0 9 1") == "assigned a A 2000\n"
-    expect ask("report")
-      == "totals people=2 mean_wait=2000 longest_wait=2000 mean_journey=25750"
-        + " longest_delay=1000 refused=0 skipped=0\n"
+    expect ask("report") == totals(people: 2, journey: 25750, delay: 1000)
   })
 }
 
@@ -211,8 +213,7 @@ test "a late copy of a request gets the same answer, however often its id has be
     expect ask("ride a 0 3 5 1") == "assigned a A 6500\n"
     expect ask("ride a 179999 0 5 1") == "refused a id_reused\n"
     expect ask("report")
-      == "totals people=3 mean_wait=3500 longest_wait=6500 mean_journey=20666"
-        + " longest_delay=0 refused=1 skipped=4\n"
+      == totals(people: 3, waits: (3500, 6500), journey: 20666, refused: 1, skipped: 4)
   })
 }
 
@@ -253,9 +254,7 @@ test "a request that's refused for its time takes no id, and its copy is still r
     expect ask("ride b -2 0 5 1") == "refused b id_reused\n"
     expect ask("ride c 9000000 5 5 1") == "refused c same_floor\n"
     expect ask("ride c 9000000 5 6 1") == "refused c id_reused\n"
-    expect ask("report")
-      == "totals people=2 mean_wait=2000 longest_wait=2000 mean_journey=18000"
-        + " longest_delay=0 refused=3 skipped=2\n"
+    expect ask("report") == totals(people: 2, refused: 3, skipped: 2)
   })
 }
 
@@ -265,9 +264,7 @@ test "a mistyped time leaves an id with its owner, and it's free when it would h
     expect ask("ride a 600000000 0 5 1") == "refused a too_far_ahead\n"
     expect ask("ride a 59999 0 5 1") == "refused a id_reused\n"
     expect ask("ride a 60000 0 5 1") == "assigned a A 2000\n"
-    expect ask("report")
-      == "totals people=2 mean_wait=2000 longest_wait=2000 mean_journey=18000"
-        + " longest_delay=0 refused=1 skipped=1\n"
+    expect ask("report") == totals(people: 2, refused: 1, skipped: 1)
   })
 }
 
@@ -280,8 +277,7 @@ test "a copy gets its first answer however far behind it is, and a correction ma
     expect ask("ride c 100000 0 5 1") == "assigned c A 3000\n"
     expect ask("ride c 99999 0 5 1") == "refused c too_far_behind\n"
     expect ask("report")
-      == "totals people=3 mean_wait=2333 longest_wait=3000 mean_journey=19000"
-        + " longest_delay=1000 refused=1 skipped=0\n"
+      == totals(people: 3, waits: (2333, 3000), journey: 19000, delay: 1000, refused: 1)
   })
 }
 
@@ -316,31 +312,17 @@ test "of several mistakes, the time is named first, then the floors and then the
     expect ask("ride b 0 99 99 0") == "refused b no_such_floor\n"
     expect ask("ride c 0 5 5 0") == "refused c same_floor\n"
     expect ask("ride d 0 0 5 17 18") == "refused d bad_party\n"
-    expect ask("report")
-      == "totals people=0 mean_wait=0 longest_wait=0 mean_journey=0"
-        + " longest_delay=0 refused=4 skipped=0\n"
+    expect ask("report") == totals(people: 0, waits: (0, 0), journey: 0, refused: 4)
   })
 }
 
-test "a time with one digit too many is refused, and spoils nothing" {
+test "a time with one digit too many or too few is refused, and spoils nothing" {
+  (time, reason) = each((306000000, "too_far_ahead"), (3060000, "too_far_behind"))
   with_server([], () => {
     expect ask("ride a 30600000 0 5 1") == "assigned a A 2000\n"
-    expect ask("ride b 306000000 0 9 1") == "refused b too_far_ahead\n"
+    expect ask("ride b {time} 0 9 1") == "refused b {reason}\n"
     expect ask("ride c 30601000 0 5 1") == "assigned c A 2000\n"
-    expect ask("report")
-      == "totals people=2 mean_wait=2000 longest_wait=2000 mean_journey=19000"
-        + " longest_delay=1000 refused=1 skipped=0\n"
-  })
-}
-
-test "a time with one digit too few is refused, and spoils nothing" {
-  with_server([], () => {
-    expect ask("ride a 30600000 0 5 1") == "assigned a A 2000\n"
-    expect ask("ride b 3060000 0 9 1") == "refused b too_far_behind\n"
-    expect ask("ride c 30601000 0 5 1") == "assigned c A 2000\n"
-    expect ask("report")
-      == "totals people=2 mean_wait=2000 longest_wait=2000 mean_journey=19000"
-        + " longest_delay=1000 refused=1 skipped=0\n"
+    expect ask("report") == totals(people: 2, journey: 19000, delay: 1000, refused: 1)
   })
 }
 
@@ -349,9 +331,7 @@ test "a wrong time within the gap is believed, even after a good one" {
     expect ask("ride a 30600000 0 5 1") == "assigned a A 2000\n"
     expect ask("ride b 40600000 0 5 1") == "assigned b A 2000\n"
     expect ask("ride c 30601000 0 5 1") == "refused c too_far_behind\n"
-    expect ask("report")
-      == "totals people=2 mean_wait=2000 longest_wait=2000 mean_journey=18000"
-        + " longest_delay=0 refused=1 skipped=0\n"
+    expect ask("report") == totals(people: 2, refused: 1)
   })
 }
 
@@ -363,8 +343,7 @@ test "exactly the longest lag is allowed, and other mistakes are named before a 
     expect ask("ride d 0 5 5 1") == "refused d same_floor\n"
     expect ask("ride e 0 0 5 1 @north") == "refused e no_such_keypad\n"
     expect ask("report")
-      == "totals people=2 mean_wait=32500 longest_wait=63000 mean_journey=49500"
-        + " longest_delay=1000 refused=3 skipped=0\n"
+      == totals(people: 2, waits: (32500, 63000), journey: 49500, delay: 1000, refused: 3)
   })
 }
 
@@ -408,9 +387,7 @@ test "a party that needs more places than a car has is too large" {
     expect ask("ride b 0 0 5 7 5") == "refused b party_too_large\n"
     expect ask("ride c 0 0 5 6 5") == "assigned c A 2000\n"
     expect ask("ride d 0 0 5 1") == "assigned d B 2000\n"
-    expect ask("report")
-      == "totals people=7 mean_wait=2000 longest_wait=2000 mean_journey=48000"
-        + " longest_delay=0 refused=2 skipped=0\n"
+    expect ask("report") == totals(people: 7, journey: 48000, refused: 2)
 
     most = Int.max_value()
     expect ask("ride e 0 0 5 {most} {most}") == "refused e party_too_large\n"
@@ -422,9 +399,7 @@ test "a wheelchair user and one other fill a car for four" {
     expect ask("ride a 0 0 5 1 1") == "assigned a A 2000\n"
     expect ask("ride b 0 0 5 1") == "assigned b A 9000\n"
     expect ask("ride c 0 0 5 1") == "assigned c A 48000\n"
-    expect ask("report")
-      == "totals people=3 mean_wait=19666 longest_wait=48000 mean_journey=40333"
-        + " longest_delay=1000 refused=0 skipped=0\n"
+    expect ask("report") == totals(people: 3, waits: (19666, 48000), journey: 40333, delay: 1000)
   })
 }
 
@@ -445,9 +420,7 @@ test "room is kept for a wheelchair user who gets on at a later stop" {
 
 test "the report counts each person once, whether their ride is planned or over" {
   with_server(["--cars", "1"], () => {
-    expect ask("report")
-      == "totals people=0 mean_wait=0 longest_wait=0 mean_journey=0"
-        + " longest_delay=0 refused=0 skipped=0\n"
+    expect ask("report") == totals(people: 0, waits: (0, 0), journey: 0)
 
     // The second party puts the first one's arrival back from 25.5 s to 39 s, and arrives at 21 s.
     for _ in 0..2 {
@@ -457,15 +430,13 @@ test "the report counts each person once, whether their ride is planned or over"
     }
 
     expect ask("report")
-      == "totals people=4 mean_wait=2750 longest_wait=3000 mean_journey=25500"
-        + " longest_delay=13500 refused=1 skipped=0\n"
+      == totals(people: 4, waits: (2750, 3000), journey: 25500, delay: 13500, refused: 1)
 
     expect ask("ride d 900000 0 10 1") == "assigned d A 2000\n"
-    totals = ask("report")
-    expect totals
-      == "totals people=5 mean_wait=2600 longest_wait=3000 mean_journey=25500"
-        + " longest_delay=13500 refused=1 skipped=0\n"
-    expect ask(totals) == ""
+    report = ask("report")
+    expect report
+      == totals(people: 5, waits: (2600, 3000), journey: 25500, delay: 13500, refused: 1)
+    expect ask(report) == ""
   })
 }
 
@@ -477,9 +448,7 @@ test "the report counts each reply that skips a request, but not a retransmissio
     expect ask("ride b 1000 0") == "refused b malformed\n"
     expect ask("ride") == "refused ? malformed\n"
     expect ask("ride a 0 0 5 1") == "assigned a A 2000\n"
-    expect ask("report")
-      == "totals people=1 mean_wait=2000 longest_wait=2000 mean_journey=18000"
-        + " longest_delay=0 refused=0 skipped=4\n"
+    expect ask("report") == totals(people: 1, skipped: 4)
   })
 }
 
@@ -495,9 +464,7 @@ test "a walk decides the wait, unless it's over before the car comes" {
   with_server(["--walk-ms", "8000"], () => {
     expect ask("ride a 0 0 5 1") == "assigned a A 8000\n"
     expect ask("ride b 100000 20 0 1") == "assigned b A 32000\n"
-    expect ask("report")
-      == "totals people=2 mean_wait=20000 longest_wait=32000 mean_journey=47250"
-        + " longest_delay=0 refused=0 skipped=0\n"
+    expect ask("report") == totals(people: 2, waits: (20000, 32000), journey: 47250)
   })
 }
 
@@ -516,8 +483,7 @@ test "the nearer car wins, and the keypad is part of the request" {
     expect ask("ride f 0 0 5 @east 1") == "refused f malformed\n"
     expect ask("ride f 0 0 5 1 @") == "refused f malformed\n"
     expect ask("report")
-      == "totals people=2 mean_wait=4000 longest_wait=4000 mean_journey=25250"
-        + " longest_delay=0 refused=3 skipped=4\n"
+      == totals(people: 2, waits: (4000, 4000), journey: 25250, refused: 3, skipped: 4)
   })
 }
 
@@ -549,9 +515,7 @@ test "a car is held for exactly the allowance" {
   with_server(["--cars", "1", "--allowance-ms", "10000", "--keypad", "far=12000"], () => {
     expect ask("ride a 0 0 5 1") == "assigned a A 2000\n"
     expect ask("ride b 0 0 5 1 @far") == "assigned b A 12000\n"
-    expect ask("report")
-      == "totals people=2 mean_wait=7000 longest_wait=12000 mean_journey=28500"
-        + " longest_delay=10000 refused=0 skipped=0\n"
+    expect ask("report") == totals(people: 2, waits: (7000, 12000), journey: 28500, delay: 10000)
   })
 }
 
@@ -568,9 +532,7 @@ test "the nearer party gets on first, and a tie goes to the one that asked first
     expect ask("ride a 0 0 5 1 @far") == "assigned a A 10000\n"
     expect ask("ride b 0 0 5 1 @near") == "assigned b A 3000\n"
     expect ask("ride c 0 0 5 1 @far") == "assigned c A 11000\n"
-    expect ask("report")
-      == "totals people=3 mean_wait=8000 longest_wait=11000 mean_journey=28000"
-        + " longest_delay=1000 refused=0 skipped=0\n"
+    expect ask("report") == totals(people: 3, waits: (8000, 11000), journey: 28000, delay: 1000)
   })
 }
 
@@ -578,9 +540,7 @@ test "a later party that's going the other way waits its turn" {
   with_server(["--cars", "1"], () => {
     expect ask("ride a 0 5 0 1") == "assigned a A 9500\n"
     expect ask("ride b 1000 5 6 1") == "assigned b A 40500\n"
-    expect ask("report")
-      == "totals people=2 mean_wait=25000 longest_wait=40500 mean_journey=38000"
-        + " longest_delay=0 refused=0 skipped=0\n"
+    expect ask("report") == totals(people: 2, waits: (25000, 40500), journey: 38000)
   })
 }
 
@@ -596,9 +556,7 @@ test "a party walks straight in at doors that are held open for another" {
     expect ask("ride a 0 0 5 1") == "assigned a A 2000\n"
     expect ask("ride b 0 0 5 1 @far") == "assigned b A 20000\n"
     expect ask("ride c 12000 0 5 1") == "assigned c A 0\n"
-    expect ask("report")
-      == "totals people=3 mean_wait=7333 longest_wait=20000 mean_journey=33000"
-        + " longest_delay=18000 refused=0 skipped=0\n"
+    expect ask("report") == totals(people: 3, waits: (7333, 20000), journey: 33000, delay: 18000)
   })
 }
 
@@ -623,9 +581,7 @@ test "a late request's walk counts from its own time" {
     expect ask("ride a 20000 0 5 1") == "assigned a A 8000\n"
     expect ask("ride b 17000 0 5 1") == "assigned b A 8000\n"
     expect ask("ride c 0 0 5 1") == "assigned c A 22000\n"
-    expect ask("report")
-      == "totals people=3 mean_wait=12666 longest_wait=22000 mean_journey=32666"
-        + " longest_delay=0 refused=0 skipped=0\n"
+    expect ask("report") == totals(people: 3, waits: (12666, 22000), journey: 32666)
   })
 }
 
