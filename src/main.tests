@@ -1,4 +1,6 @@
-// These tests run the real main on a simulated network and clock.
+// These tests run the real main on a simulated network and clock. This file has the helpers for
+// that, and tests the server itself. The tests of its rules are in scenes/, with a file for each
+// topic.
 import random
 import tasks
 import server/scenarios { checkpoint, send_sigterm, udp_connect_to, write_bytes }
@@ -9,13 +11,13 @@ import ./walking { Walking }
 
 with scenarios
 
-fn with_server(settings: List<Text>, scenario: fn()) {
+pub fn with_server(settings: List<Text>, scenario: fn()) {
   listen: List<Text> = ["serve", "--listen", "127.0.0.1:8090"]
   scenarios.run(main, settings: listen + settings, scenario)
 }
 
 // Sends a datagram from the named keypad, and returns the reply, which is empty if there's none.
-fn ask(text: Str, keypad: Str = "keypad") -> Text {
+pub fn ask(text: Str, keypad: Str = "keypad") -> Text {
   udp_connect_to(keypad, 8090)
   write_bytes(keypad, text, 1s).bytes().utf8_lossy()
 }
@@ -23,7 +25,7 @@ fn ask(text: Str, keypad: Str = "keypad") -> Text {
 // The whole text of a report, so that a test names only the figures that it's about, and still
 // checks them all. `waits` is the mean and the longest. The defaults are what people get if each
 // has a car to themselves from the lobby to floor 5.
-fn totals(
+pub fn totals(
   people: Int,
   waits: (Int, Int) = (2000, 2000),
   journey: Int = 18000,
@@ -81,212 +83,6 @@ test "with no allowance, even one more person's boarding is too much delay" {
     expect ask("ride a 0 0 5 1") == "assigned a A 2000\n"
     expect ask("ride b 0 0 5 1") == "assigned b A 34000\n"
     expect ask("report") == totals(people: 2, waits: (18000, 34000), journey: 34000)
-  })
-}
-
-test "an id belongs to its first request, whichever keypad sends it" {
-  with_server([], () => {
-    expect ask("ride a 0 0 12 1") == "assigned a A 2000\n"
-    expect ask("ride a 0 0 13 1") == "refused a id_reused\n"
-    expect ask("ride a 1 0 12 1") == "refused a id_reused\n"
-    expect ask("ride a 0 0 12 1", keypad: "other") == "assigned a A 2000\n"
-  })
-}
-
-test "a retransmitted request gets the same car, and adds no passengers" {
-  with_server(["--cars", "2", "--capacity", "4"], () => {
-    for _ in 0..3 { expect ask("ride a 0 0 12 3") == "assigned a A 2000\n" }
-
-    expect ask("ride b 0 0 12 4") == "assigned b B 2000\n"
-    expect ask("ride c 0 0 12 1") == "assigned c A 5000\n"
-
-    // It's the same long after the ride is over.
-    expect ask("ride d 900000 0 12 4") == "assigned d A 2000\n"
-    expect ask("ride b 0 0 12 4") == "assigned b B 2000\n"
-    expect ask("ride e 900000 0 12 4") == "assigned e B 2000\n"
-  })
-}
-
-test "the same request, written another way, is a retransmission" {
-  with_server([], () => {
-    expect ask("ride a 0 0 5 1") == "assigned a A 2000\n"
-    expect ask("ride a 0 0 5 1 0") == "assigned a A 2000\n"
-    expect ask("ride a 000 0 05 1") == "assigned a A 2000\n"
-    expect ask("ride a 0 0 5 1 1") == "refused a id_reused\n"
-    expect ask("report") == totals(people: 1, skipped: 1)
-  })
-}
-
-test "a copy gets its first wait after its pickup is put back, and the report has the later one" {
-  with_server(["--cars", "1"], () => {
-    expect ask("ride a 0 10 15 1") == "assigned a A 17000\n"
-    expect ask("ride b 0 0 12 1") == "assigned b A 2000\n"
-    expect ask("ride a 0 10 15 1") == "assigned a A 17000\n"
-    expect ask("report") == totals(people: 2, waits: (21000, 40000), journey: 42250, delay: 23000)
-  })
-}
-
-test "keypads that ask at once, and repeat each other, don't overfill a car" {
-  with_server(["--cars", "3", "--capacity", "4"], () => {
-    replies = simulate(only: [], () => {
-      tasks.map_index(6, i => ask("ride {i % 3} 0 0 12 3", keypad: "keypad-{i}"))
-    })
-
-    expect replies[..3] == replies[3..]
-    expect replies[..3].map(reply => copy reply["assigned 0 ".size..]).sorted()
-      == ["A 2000\n", "B 2000\n", "C 2000\n"]
-  })
-}
-
-test "an id is free at exactly the set time, which then counts from its new owner's" {
-  with_server(["--reuse-ids-after-ms", "60000"], () => {
-    expect ask("ride a 0 0 5 1") == "assigned a A 2000\n"
-    expect ask("ride a 59999 0 7 2") == "refused a id_reused\n"
-    expect ask("ride a 60000 0 7 2") == "assigned a A 2000\n"
-    expect ask("ride a 119999 0 9 1") == "refused a id_reused\n"
-    expect ask("ride a 120000 0 9 1") == "assigned a A 2000\n"
-    expect ask("report") == totals(people: 4, journey: 21500, skipped: 2)
-  })
-}
-
-test "by default an id is still taken a day later" {
-  with_server([], () => {
-    expect ask("ride a 0 0 5 1") == "assigned a A 2000\n"
-    expect ask("ride a 86400000 0 5 1") == "refused a id_reused\n"
-  })
-}
-
-test "a request that's refused for its floors takes its id, and a malformed line doesn't" {
-  with_server(["--reuse-ids-after-ms", "60000"], () => {
-    expect ask("ride a 0 5 5 1") == "refused a same_floor\n"
-    expect ask("ride a 1000 0 5 1") == "refused a id_reused\n"
-    expect ask("ride a 60000 0 99 1") == "refused a no_such_floor\n"
-    expect ask("ride a 60001 0 5 1") == "refused a id_reused\n"
-    expect ask("ride a 120000 0 5") == "refused a malformed\n"
-    expect ask("ride a 120000 0 5 1") == "assigned a A 2000\n"
-    expect ask("report") == totals(people: 1, refused: 2, skipped: 3)
-  })
-}
-
-test "a request that's refused for its floors holds its id from its time, even one far ahead" {
-  with_server(["--reuse-ids-after-ms", "60000"], () => {
-    expect ask("ride a 0 0 5 1") == "assigned a A 2000\n"
-    expect ask("ride b 90000000 5 5 1") == "refused b same_floor\n"
-    expect ask("ride b 60000 0 5 1") == "refused b id_reused\n"
-    expect ask("ride c 80000000 0 5 1") == "assigned c A 2000\n"
-    expect ask("ride b 90059999 0 5 1") == "refused b id_reused\n"
-    expect ask("ride b 90060000 0 5 1") == "assigned b A 2000\n"
-  })
-}
-
-test "the two times decide whether an id is free, and not the clock" {
-  with_server(["--reuse-ids-after-ms", "60000"], () => {
-    expect ask("ride a 0 0 5 1") == "assigned a A 2000\n"
-    expect ask("ride b 100000 0 5 1") == "assigned b A 2000\n"
-    expect ask("ride a 30000 0 7 1") == "refused a id_reused\n"
-    expect ask("ride b 0 0 7 1") == "refused b id_reused\n"
-    expect ask("ride a 60000 0 5 1") == "assigned a A 43000\n"
-    expect ask("report")
-      == totals(people: 3, waits: (15666, 43000), journey: 32333, delay: 1000, skipped: 2)
-  })
-}
-
-test "two parties with one id both ride, though the first hasn't left the lobby" {
-  with_server(["--cars", "1", "--reuse-ids-after-ms", "1000"], () => {
-    expect ask("ride a 0 0 5 1") == "assigned a A 2000\n"
-    expect ask("ride a 1000 0 9 1") == "assigned a A 2000\n"
-    expect ask("report") == totals(people: 2, journey: 25750, delay: 1000)
-  })
-}
-
-test "a late copy of a request gets the same answer, however often its id has been taken since" {
-  with_server(["--reuse-ids-after-ms", "60000"], () => {
-    for _ in 0..2 {
-      expect ask("ride a 0 3 5 1") == "assigned a A 6500\n"
-      expect ask("ride a 59999 0 7 2") == "refused a id_reused\n"
-      expect ask("ride a 60000 5 5 1") == "refused a same_floor\n"
-      expect ask("ride a 120000 0 7 2") == "assigned a A 2000\n"
-    }
-
-    // It has to be an exact copy, and it doesn't take the id back.
-    expect ask("ride a 0 3 5 2") == "refused a id_reused\n"
-    expect ask("ride a 0 3 5 1") == "assigned a A 6500\n"
-    expect ask("ride a 179999 0 5 1") == "refused a id_reused\n"
-    expect ask("report")
-      == totals(people: 3, waits: (3500, 6500), journey: 20666, refused: 1, skipped: 4)
-  })
-}
-
-test "keypads that send an id's old and new requests at once add each party once" {
-  with_server(["--cars", "2", "--capacity", "4", "--reuse-ids-after-ms", "1000"], () => {
-    expect ask("ride a 0 0 12 3") == "assigned a A 2000\n"
-    replies = simulate(only: [], () => {
-      tasks.map_index(6, i => ask("ride a {i % 2 * 1000} 0 12 3", keypad: "keypad-{i}"))
-    })
-
-    for i, reply in replies { expect reply == "assigned a {["A", "B"][i % 2]} 2000\n" }
-
-    expect ask("report").starts_with("totals people=6 ")
-  })
-}
-
-test "the least and the greatest numbers are bad times, which leave an id as it was" {
-  with_server(["--reuse-ids-after-ms", "60000"], () => {
-    expect ask("ride a {Int.min_value()} 0 5 1") == "refused a bad_time\n"
-    expect ask("ride a 0 0 5 1") == "assigned a A 2000\n"
-    expect ask("ride a 306000000 0 5 1") == "refused a too_far_ahead\n"
-    expect ask("ride a 60000 0 5 1") == "assigned a A 2000\n"
-    expect ask("ride a {Int.max_value()} 0 5 1") == "refused a bad_time\n"
-    expect ask("ride a {Int.max_value()} 0 6 1") == "refused a bad_time\n"
-    expect ask("ride a -2 0 5 1") == "refused a id_reused\n"
-    expect ask("ride a {Int.min_value()} 0 6 1") == "refused a id_reused\n"
-    expect ask("ride a 0 0 5 1") == "assigned a A 2000\n"
-  })
-}
-
-test "a request that's refused for its time takes no id, and its copy is still refused" {
-  with_server([], () => {
-    expect ask("ride a 0 0 5 1") == "assigned a A 2000\n"
-    expect ask("ride b 90000000 0 5 1") == "refused b too_far_ahead\n"
-    expect ask("ride b -1 0 5 1") == "refused b bad_time\n"
-    expect ask("ride b 9000000 0 5 1") == "assigned b A 2000\n"
-    expect ask("ride b 90000000 0 5 1") == "refused b too_far_ahead\n"
-    expect ask("ride b -2 0 5 1") == "refused b id_reused\n"
-    expect ask("ride c 9000000 5 5 1") == "refused c same_floor\n"
-    expect ask("ride c 9000000 5 6 1") == "refused c id_reused\n"
-    expect ask("report") == totals(people: 2, refused: 3, skipped: 2)
-  })
-}
-
-test "a mistyped time leaves an id with its owner, and it's free when it would have been" {
-  with_server(["--reuse-ids-after-ms", "60000"], () => {
-    expect ask("ride a 0 0 5 1") == "assigned a A 2000\n"
-    expect ask("ride a 600000000 0 5 1") == "refused a too_far_ahead\n"
-    expect ask("ride a 59999 0 5 1") == "refused a id_reused\n"
-    expect ask("ride a 60000 0 5 1") == "assigned a A 2000\n"
-    expect ask("report") == totals(people: 2, refused: 1, skipped: 1)
-  })
-}
-
-test "a copy gets its first answer however far behind it is, and a correction may use its id" {
-  with_server(["--longest-lag-ms", "0"], () => {
-    expect ask("ride a 0 0 5 1") == "assigned a A 2000\n"
-    expect ask("ride b 100000 0 5 1") == "assigned b A 2000\n"
-    expect ask("ride a 0 0 5 1") == "assigned a A 2000\n"
-    expect ask("ride c 99999 0 5 1") == "refused c too_far_behind\n"
-    expect ask("ride c 100000 0 5 1") == "assigned c A 3000\n"
-    expect ask("ride c 99999 0 5 1") == "refused c too_far_behind\n"
-    expect ask("report")
-      == totals(people: 3, waits: (2333, 3000), journey: 19000, delay: 1000, refused: 1)
-  })
-}
-
-test "mistyped times that share an id, and are each sent twice at once, each count once" {
-  with_server([], () => {
-    expect ask("ride a 0 0 5 1") == "assigned a A 2000\n"
-    lines = ["ride b 90000000 0 5 1", "ride b -1 0 5 1"]
-    _ = simulate(only: [], () => tasks.map_index(4, i => ask(lines[i % 2], keypad: "keypad-{i}")))
-    expect ask("report").ends_with(" refused=2 skipped=0\n")
   })
 }
 
