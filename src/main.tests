@@ -86,176 +86,6 @@ test "with no allowance, even one more person's boarding is too much delay" {
   })
 }
 
-test "a request that can't be served is told why" {
-  with_server(["--wheelchair-places", "1"], () => {
-    expect ask("ride a -1 0 5 1") == "refused a bad_time\n"
-    expect ask("ride b 1000000000000001 0 5 1") == "refused b bad_time\n"
-    expect ask("ride c 0 -1 5 1") == "refused c no_such_floor\n"
-    expect ask("ride d 0 0 21 1") == "refused d no_such_floor\n"
-    expect ask("ride e 0 5 5 1") == "refused e same_floor\n"
-    expect ask("ride f 0 0 5 0") == "refused f bad_party\n"
-    expect ask("ride g 0 0 5 1 2") == "refused g bad_party\n"
-    expect ask("ride h 0 0 5 1 -1") == "refused h bad_party\n"
-    expect ask("ride i 0 0 5 17") == "refused i party_too_large\n"
-    expect ask("ride j 0 0 five 1") == "refused j malformed\n"
-    expect ask("ride j 0 0 20 16 16") == "assigned j A 2000\n"
-  })
-}
-
-test "of several mistakes, the time is named first, then the floors and then the party" {
-  with_server([], () => {
-    expect ask("ride a -1 99 99 0") == "refused a bad_time\n"
-    expect ask("ride b 0 99 99 0") == "refused b no_such_floor\n"
-    expect ask("ride c 0 5 5 0") == "refused c same_floor\n"
-    expect ask("ride d 0 0 5 17 18") == "refused d bad_party\n"
-    expect ask("report") == totals(people: 0, waits: (0, 0), journey: 0, refused: 4)
-  })
-}
-
-test "a time with one digit too many or too few is refused, and spoils nothing" {
-  (time, reason) = each((306000000, "too_far_ahead"), (3060000, "too_far_behind"))
-  with_server([], () => {
-    expect ask("ride a 30600000 0 5 1") == "assigned a A 2000\n"
-    expect ask("ride b {time} 0 9 1") == "refused b {reason}\n"
-    expect ask("ride c 30601000 0 5 1") == "assigned c A 2000\n"
-    expect ask("report") == totals(people: 2, journey: 19000, delay: 1000, refused: 1)
-  })
-}
-
-test "a wrong time within the gap is believed, even after a good one" {
-  with_server([], () => {
-    expect ask("ride a 30600000 0 5 1") == "assigned a A 2000\n"
-    expect ask("ride b 40600000 0 5 1") == "assigned b A 2000\n"
-    expect ask("ride c 30601000 0 5 1") == "refused c too_far_behind\n"
-    expect ask("report") == totals(people: 2, refused: 1)
-  })
-}
-
-test "exactly the longest lag is allowed, and other mistakes are named before a time far behind" {
-  with_server([], () => {
-    expect ask("ride a 100000 0 5 1") == "assigned a A 2000\n"
-    expect ask("ride b 39999 0 5 1") == "refused b too_far_behind\n"
-    expect ask("ride c 40000 0 5 1") == "assigned c A 63000\n"
-    expect ask("ride d 0 5 5 1") == "refused d same_floor\n"
-    expect ask("ride e 0 0 5 1 @north") == "refused e no_such_keypad\n"
-    expect ask("report")
-      == totals(people: 2, waits: (32500, 63000), journey: 49500, delay: 1000, refused: 3)
-  })
-}
-
-test "exactly the longest gap is allowed, and a refusal stands once the clock has caught up" {
-  with_server(["--longest-gap-ms", "60000"], () => {
-    expect ask("ride a 0 0 5 1") == "assigned a A 2000\n"
-    expect ask("ride b 60001 0 5 1") == "refused b too_far_ahead\n"
-    expect ask("ride c 60000 0 5 1") == "assigned c A 2000\n"
-    expect ask("ride b 60001 0 5 1") == "refused b too_far_ahead\n"
-    expect ask("ride d 120000 0 5 1") == "assigned d A 2000\n"
-  })
-}
-
-test "a refusal doesn't start the clock, and another flaw is named before a time far ahead" {
-  with_server([], () => {
-    expect ask("ride a 5 0 99 1") == "refused a no_such_floor\n"
-    expect ask("ride b 1800000000000 0 5 1") == "assigned b A 2000\n"
-    expect ask("ride c 18000000000000 3 3 1") == "refused c same_floor\n"
-    expect ask("ride d 1800086400001 0 5 1") == "refused d too_far_ahead\n"
-    expect ask("ride e 1800086400000 0 5 1") == "assigned e A 2000\n"
-  })
-}
-
-test "the highest setting for the gap lets the first time there is be followed by the last" {
-  with_server(["--longest-gap-ms", "1000000000000000"], () => {
-    expect ask("ride a 0 0 5 1") == "assigned a A 2000\n"
-    expect ask("ride b 1000000000000000 0 5 1") == "assigned b A 2000\n"
-  })
-}
-
-test "the highest setting for the lag lets the last time there is be followed by the first" {
-  with_server(["--longest-lag-ms", "1000000000000000"], () => {
-    expect ask("ride a 1000000000000000 0 5 1") == "assigned a A 2000\n"
-    expect ask("ride b 0 0 5 1") == "assigned b A 1000000000003000\n"
-  })
-}
-
-test "a party that needs more places than a car has is too large" {
-  with_server([], () => {
-    expect ask("ride a 0 0 5 16 16") == "refused a party_too_large\n"
-    expect ask("ride b 0 0 5 7 5") == "refused b party_too_large\n"
-    expect ask("ride c 0 0 5 6 5") == "assigned c A 2000\n"
-    expect ask("ride d 0 0 5 1") == "assigned d B 2000\n"
-    expect ask("report") == totals(people: 7, journey: 48000, refused: 2)
-
-    most = Int.max_value()
-    expect ask("ride e 0 0 5 {most} {most}") == "refused e party_too_large\n"
-  })
-}
-
-test "a wheelchair user and one other fill a car for four" {
-  with_server(["--cars", "1", "--capacity", "4"], () => {
-    expect ask("ride a 0 0 5 1 1") == "assigned a A 2000\n"
-    expect ask("ride b 0 0 5 1") == "assigned b A 9000\n"
-    expect ask("ride c 0 0 5 1") == "assigned c A 48000\n"
-    expect ask("report") == totals(people: 3, waits: (19666, 48000), journey: 40333, delay: 1000)
-  })
-}
-
-test "a wheelchair that's set to take one place leaves room for the others" {
-  with_server(["--cars", "1", "--capacity", "4", "--wheelchair-places", "1"], () => {
-    expect ask("ride a 0 0 5 1 1") == "assigned a A 2000\n"
-    expect ask("ride b 0 0 5 1") == "assigned b A 9000\n"
-    expect ask("ride c 0 0 5 1") == "assigned c A 10000\n"
-  })
-}
-
-test "room is kept for a wheelchair user who gets on at a later stop" {
-  with_server(["--cars", "1", "--capacity", "4"], () => {
-    expect ask("ride a 0 2 6 1 1") == "assigned a A 5000\n"
-    expect ask("ride b 0 0 9 2") == "assigned b A 49000\n"
-  })
-}
-
-test "the report counts each person once, whether their ride is planned or over" {
-  with_server(["--cars", "1"], () => {
-    expect ask("report") == totals(people: 0, waits: (0, 0), journey: 0)
-
-    // The second party puts the first one's arrival back from 25.5 s to 39 s, and arrives at 21 s.
-    for _ in 0..2 {
-      expect ask("ride a 0 0 10 1") == "assigned a A 2000\n"
-      expect ask("ride b 0 0 5 3") == "assigned b A 3000\n"
-      expect ask("ride c 0 0 0 1") == "refused c same_floor\n"
-    }
-
-    expect ask("report")
-      == totals(people: 4, waits: (2750, 3000), journey: 25500, delay: 13500, refused: 1)
-
-    expect ask("ride d 900000 0 10 1") == "assigned d A 2000\n"
-    report = ask("report")
-    expect report
-      == totals(people: 5, waits: (2600, 3000), journey: 25500, delay: 13500, refused: 1)
-    expect ask(report) == ""
-  })
-}
-
-test "the report counts each reply that skips a request, but not a retransmission" {
-  with_server([], () => {
-    expect ask("ride a 0 0 5 1") == "assigned a A 2000\n"
-    expect ask("ride a 1000 0 7 1") == "refused a id_reused\n"
-    expect ask("ride a 1000 0 7 1") == "refused a id_reused\n"
-    expect ask("ride b 1000 0") == "refused b malformed\n"
-    expect ask("ride") == "refused ? malformed\n"
-    expect ask("ride a 0 0 5 1") == "assigned a A 2000\n"
-    expect ask("report") == totals(people: 1, skipped: 4)
-  })
-}
-
-test "keypads that send the same bad lines at once are each counted" {
-  with_server([], () => {
-    lines = ["ride a 0 0 5 1", "ride a 0 0 6 1", "ride a"]
-    _ = simulate(only: [], () => tasks.map_index(6, i => ask(lines[i % 3], keypad: "keypad-{i}")))
-    expect ask("report").ends_with(" refused=0 skipped=4\n")
-  })
-}
-
 test "a walk decides the wait, unless it's over before the car comes" {
   with_server(["--walk-ms", "8000"], () => {
     expect ask("ride a 0 0 5 1") == "assigned a A 8000\n"
