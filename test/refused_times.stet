@@ -1,5 +1,6 @@
 // Fills the built server's memory with a million requests that are refused for their times.
-import ./server { ask_for, with_server }
+// It has a file to itself so that it runs beside the other slow scripts, and not after them.
+import ./server { ask_for, expect_counts, with_server }
 
 fn main() {
   with_server([], socket => {
@@ -12,7 +13,6 @@ fn main() {
     _ = ask_for(socket, "ride b 1000000000 0 12 1", "assigned b A 3000\n")
     _ = ask_for(socket, "ride c -1 0 12 1", "refused c full\n")
     _ = ask_for(socket, "ride b 1 0 12 1", "refused b too_far_behind\n")
-    report = ask_for(socket, "report", "totals people=2 ")
-    if not report.ends_with(" refused=999998 skipped=1\n") { panic("the report is {report}") }
+    expect_counts(socket, people: 2, refused: 999_998, skipped: 1)
   })
 }

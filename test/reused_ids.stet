@@ -1,5 +1,6 @@
 // Fills the built server's memory with a million requests that all have the same id.
-import ./server { ask_for, with_server }
+// It has a file to itself so that it runs beside the other slow scripts, and not after them.
+import ./server { ask_for, expect_counts, with_server }
 
 fn main() {
   with_server(["--reuse-ids-after-ms", "20000"], socket => {
@@ -14,7 +15,6 @@ fn main() {
     _ = ask_for(socket, "ride a 20000000001 0 12 1", "refused a full\n")
     _ = ask_for(socket, "ride a 19999999999 0 12 1", "refused a id_reused\n")
     _ = ask_for(socket, "ride a 0 3 12 1", first)
-    report = ask_for(socket, "report", "totals people=1000000 ")
-    if not report.ends_with(" refused=0 skipped=4\n") { panic("the report is {report}") }
+    expect_counts(socket, people: 1_000_000, refused: 0, skipped: 4)
   })
 }

@@ -1,18 +1,12 @@
-// Runs the built server on a real socket.
+// Runs the built server on a real socket, with stray datagrams, full plans and its slowest
+// searches.
 import net
 import ./server { ask_for, with_server }
 
-// The server has room for a million requests, and still knows the first when it's full.
-fn fill_memory(socket: net.Socket) {
-  first = ask_for(socket, "ride first 0 0 12 1", "assigned first A 2000\n")
-  for i in 1..1_000_000 {
-    _ = ask_for(socket, "ride {i.zero_pad(64)} {i * 20_000} 0 {1 + i * 7 % 20} 1", "assigned")
-  }
-
-  _ = ask_for(socket, "ride extra 0 0 12 1", "refused extra full\n")
-  _ = ask_for(socket, "ride first 0 0 12 1", first)
-  report = ask_for(socket, "report", "totals people=1000000 ")
-  if not report.ends_with(" refused=0 skipped=1\n") { panic("the report is {report}") }
+fn expect_quick_search(socket: net.Socket, request: Str) {
+  started = Clock.monotonic()
+  _ = ask_for(socket, request, "assigned")
+  if Clock.monotonic() - started > 1s { panic("the search for {request} took over a second") }
 }
 
 // Everyone comes at once, until each of the 26 cars has 500 parties.
@@ -30,9 +24,7 @@ fn search_longest_sweep(socket: net.Socket) {
     _ = ask_for(socket, "ride {i} 0 {2 * i} {2 * i + 1} 1", "assigned")
   }
 
-  started = Clock.monotonic()
-  _ = ask_for(socket, "ride long 0 0 1000 1", "assigned")
-  if Clock.monotonic() - started > 1s { panic("the search took over a second") }
+  expect_quick_search(socket, "ride long 0 0 1000 1")
 }
 
 // Each party asked before all the others and so reaches the car first, and may go ahead of any.
@@ -41,9 +33,7 @@ fn search_every_place(socket: net.Socket) {
     _ = ask_for(socket, "ride {i} {500_000 - i * 1000} 0 {1 + i * 7 % 20} 1 @far", "assigned")
   }
 
-  started = Clock.monotonic()
-  _ = ask_for(socket, "ride first 0 0 20 1 @far", "assigned")
-  if Clock.monotonic() - started > 1s { panic("the search took over a second") }
+  expect_quick_search(socket, "ride first 0 0 20 1 @far")
 }
 
 // If the socket cut a long datagram short, what's left of these would be a good request. A
@@ -70,5 +60,4 @@ fn main() {
     ],
     socket => search_every_place(socket),
   )
-  with_server([], socket => fill_memory(socket))
 }

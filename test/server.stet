@@ -31,3 +31,10 @@ pub fn ask_for(socket: net.Socket, text: Str, start: Str) -> Text {
   if not reply.starts_with(start) { panic("{text} got {reply}") }
   reply
 }
+
+pub fn expect_counts(socket: net.Socket, people: Int, refused: Int, skipped: Int) {
+  report = ask_for(socket, "report", "totals people={people} ")
+  if not report.ends_with(" refused={refused} skipped={skipped}\n") {
+    panic("the report is {report}")
+  }
+}
