@@ -1,6 +1,6 @@
 // Random towers and crowds, for the tests of the bank, the dispatcher and the server.
 import random
-import ./tower { Gap, Span, Tower }
+import ./tower { IdLifetime, Span, Tower }
 import ./trip { Request, Trip }
 import ./walking { Walking }
 
@@ -27,7 +27,8 @@ pub fn random_tower(edit rng: random.Rng) -> Tower {
     stay_when_idle: rng.below(2) == 0,
     longest_gap_ms: pick(edit rng, [40, 700_000, 86_400_000, 10.pow(15), 10.pow(15)]),
     longest_lag_ms: pick(edit rng, [0, 6, 60_000, 700_000, 10.pow(15), 10.pow(15)]),
-    reuse_ids_after_ms: Gap.of(pick(edit rng, [0, 0, 1, 5, 40, 10.pow(15)])),  // 0 leaves it unset
+    // 0 leaves it unset
+    reuse_ids_after_ms: IdLifetime.of(pick(edit rng, [0, 0, 1, 5, 40, 10.pow(15)])),
   }
 }
 
@@ -119,8 +120,8 @@ fn altered(edit rng: random.Rng, tower: Tower, request: Request) -> Request {
 
 // Moves a request's time to just before its id is free, or to just when it is.
 fn come_round(edit rng: random.Rng, tower: Tower, request: Request) -> Request {
-  gap = tower.reuse_ids_after_ms else 40
-  Request { ..request, time: request.time + gap - rng.below(2) }
+  lifetime = tower.reuse_ids_after_ms else 40
+  Request { ..request, time: request.time + lifetime - rng.below(2) }
 }
 
 // A crowd as the keypads send it, with retransmissions, reused ids and mistakes among it.

@@ -1,7 +1,7 @@
 // Remembers what each request was told, and which request owns each id.
 import shared_state { Table, Visitor }
 import ./decision { Decision }
-import ./tower { Gap }
+import ./tower { IdLifetime }
 import ./trip { Request }
 
 // A decision is never forgotten, since a late copy of its request would then be a second party.
@@ -11,7 +11,7 @@ data Owner { request: Request, decision: Decision }
 
 // A request is in just one of the tables, so that its id is only stored once.
 pub type Ledger {
-  pub readonly reuse_ids_after_ms: Gap?,
+  pub readonly reuse_ids_after_ms: IdLifetime?,
   owners: Table<Text, Owner> = Table(),                       // the request that last took each id
   former_owners: Table<(Text, Request), Decision> = Table(),  // those whose id was taken again
   mistimed: Table<(Text, Request), Decision> = Table(),       // those refused for their time
@@ -47,7 +47,7 @@ pub type Ledger {
     }
   }
 
-pub fn Ledger.new(reuse_ids_after_ms: Gap?) -> Ledger { Ledger { reuse_ids_after_ms } }
+pub fn Ledger.new(reuse_ids_after_ms: IdLifetime?) -> Ledger { Ledger { reuse_ids_after_ms } }
 
 pub fn Ledger.visit_tables(edit self, edit visitor: Visitor) {
   @owners.visit(edit visitor)
@@ -75,7 +75,7 @@ pub spec fn has_owner(ledger: Ledger, id: Str) -> Bool { ledger.owners.has(id) }
 // The id was never taken, or the request is late enough after the one that last took it.
 spec fn finds_id_free(ledger: Ledger, id: Str, request: Request) -> Bool {
   owner = ledger.owners.get(id) else return true
-  ledger.reuse_ids_after_ms is some(gap) and request.time >= owner.request.time + gap
+  ledger.reuse_ids_after_ms is some(lifetime) and request.time >= owner.request.time + lifetime
 }
 
 pub spec fn is_new_request(ledger: Ledger, id: Str, request: Request) -> Bool {
@@ -129,7 +129,7 @@ pub fn Ledger.look_up(self, id: Str, request: Request) -> Standing {
 
 // The request's time hasn't been checked, so the difference may not fit in an Int.
 fn Ledger.is_free_again(self, owner: Request, request: Request) -> Bool {
-  @reuse_ids_after_ms is some(gap) and i128(request.time) - owner.time >= gap
+  @reuse_ids_after_ms is some(lifetime) and i128(request.time) - owner.time >= lifetime
 }
 
 pub fn Ledger.is_full(self) -> Bool {

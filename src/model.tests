@@ -38,8 +38,8 @@ fn Model.finds_id_free(self, ask: Ask) -> Bool {
   (owner, _) = @first_replies.last_where(
     ((earlier, reply)) => earlier.id == ask.id and not is_about_time(reply)
   ) else return true
-  wait = @bank.tower.reuse_ids_after_ms else return false
-  ask.request.time >= owner.request.time + wait
+  lifetime = @bank.tower.reuse_ids_after_ms else return false
+  ask.request.time >= owner.request.time + lifetime
 }
 
 fn is_about_time(reply: Str) -> Bool {

@@ -7,12 +7,15 @@ pub type Places = Int where 1 <= it <= 200
 pub type CarCount = Int where 1 <= it <= 26
 pub type Weight = Int where 1 <= it <= 100
 
-// Every time is in milliseconds. A setting can be up to a day, and a gap or a lag as long as any
-// recording.
+// Every time is in milliseconds. Most settings can be up to a day.
 pub type Span = Int where 0 <= it <= 86_400_000
 pub type NonzeroSpan = Int where 1 <= it <= 86_400_000
+
+// These can be as long as any recording. A gap is ahead of the clock, and a lag is behind it. An
+// id's lifetime runs from the time of the request that took it until it's free again.
 pub type Gap = Int where 1 <= it <= 1_000_000_000_000_000
 pub type Lag = Int where 0 <= it <= 1_000_000_000_000_000
+pub type IdLifetime = Int where 1 <= it <= 1_000_000_000_000_000
 
 pub data Tower is cli.Cli {
   lowest_floor: Floor = 0,
@@ -33,7 +36,8 @@ pub data Tower is cli.Cli {
   stay_when_idle: Bool = false,      // leave an idle car where it is
   longest_gap_ms: Gap = 86_400_000,  // the most that a request's time may be ahead of the clock
   longest_lag_ms: Lag = 60_000,      // the most that a request's time may be behind the clock
-  reuse_ids_after_ms: Gap? = none,   // how much later a request's time must be to use an id again
+  // how much later a request's time must be to use an id again
+  reuse_ids_after_ms: IdLifetime? = none,
 }
   where lowest_floor <= lobby <= highest_floor,
     "--lobby must be between --lowest-floor and --highest-floor"

@@ -27,7 +27,7 @@ fn flags_for(tower: Tower, walking: Walking) -> List<Text> {
     --longest-gap-ms {tower.longest_gap_ms} --longest-lag-ms {tower.longest_lag_ms}
     --wheelchair-places {tower.wheelchair_places}
     {if tower.stay_when_idle { "--stay-when-idle" } else { "" }}
-    {if tower.reuse_ids_after_ms is some(gap) { "--reuse-ids-after-ms {gap}" } else { "" }}
+    {if tower.reuse_ids_after_ms is some(ms) { "--reuse-ids-after-ms {ms}" } else { "" }}
     --walk-ms {walking.walk_ms} --wheelchair-walk-percent {walking.wheelchair_walk_percent}
     {walking.keypads.map((name, walks) => keypad_flag(name, walks)).join(" ")}
     """
