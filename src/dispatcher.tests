@@ -1,11 +1,11 @@
 import random
 import ./draws { Ask, random_asks, random_tower, random_walking }
-import ./helpers { small }
+import ./helpers { no_walking, small }
 import ./model { Model }
 import ./protocol { answer_text, report_text }
 
 fn with_one_car(tower: Tower = small) -> Dispatcher {
-  Dispatcher(Tower { ..tower, cars: 1 }, Walking {})
+  Dispatcher(Tower { ..tower, cars: 1 }, no_walking())
 }
 
 const any_lag = Tower { ..small, longest_lag_ms: 1_000_000_000_000_000 }

@@ -1,5 +1,6 @@
 // Random towers and crowds, for the tests of the bank, the dispatcher and the server.
 import random
+import ./helpers { no_walking }
 import ./tower { IdLifetime, Span, Tower }
 import ./trip { Request, Trip }
 import ./walking { Walking }
@@ -50,7 +51,7 @@ const keypad_names: List<Text> = ["east", "East", "east-2", "-1"]
 
 // It leaves out at least one of the names.
 pub fn random_walking(edit rng: random.Rng, tower: Tower) -> Walking {
-  if rng.below(4) == 0 { return Walking {} }
+  if rng.below(4) == 0 { return no_walking() }
   var keypads = Map<Text, List<Span>>()
   for name in keypad_names[rng.below(keypad_names.size) + 1..] {
     keypads[name] = random_walks(edit rng, tower).map(walk => Span(walk))

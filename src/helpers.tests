@@ -1,5 +1,6 @@
 import ./tower { Floor, People, Tower }
 import ./trip { Time, Trip }
+import ./walking { WalkFlags, Walking }
 
 // Round numbers, so that the tests' times can be worked out by hand.
 pub const small = Tower {
@@ -12,6 +13,11 @@ pub const small = Tower {
   person_ms: 10,
   wheelchair_ms: 4000,
   allowance_ms: 5000,
+}
+
+// What a server has if it's given no flags for walks.
+pub fn no_walking() -> Walking {
+  WalkFlags {}.to_walking(cars: 1) catch _ { panic("there's no keypad to be wrong") }
 }
 
 pub fn party(from: Floor, to: Floor, people: People = 1, time: Time = 0) -> Trip {

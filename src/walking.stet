@@ -1,4 +1,7 @@
 // How long parties take to walk to the cars, which is fixed for a run of the server.
+//
+// These settings aren't in Tower, which is copied into every route that a search tries, and so is
+// kept free of lists and maps. The search only needs to know when a party reaches the car.
 import cli
 import ./id { is_id }
 import ./tower { CarCount, Span }
@@ -6,14 +9,20 @@ import ./trip { Request }
 
 pub type Percent = Int where 100 <= it <= 1000
 
-const usual_percent = 200
-
-// `keypads` has each keypad's walk to each car, by its name.
-pub data Walking {
-  keypads: Map<Text, List<Span>> = Map(),
-  walk_ms: Span = 0,
-  wheelchair_walk_percent: Percent = usual_percent,
+// The settings as they're typed, with their defaults. A keypad is still text here, since reading it
+// takes the number of cars. It's AnyText because its name may start with a dash, as a basement's
+// might.
+pub data WalkFlags {
+  keypads: List<cli.AnyText> = [],         // a keypad's walk to every car, or to each from A on
+  walk_ms: Span = 0,                       // the walk for a request that names no keypad
+  wheelchair_walk_percent: Percent = 200,  // of its walk, for a party with a wheelchair
 }
+
+pub WalkFlags is cli.Cli { keypads as "--keypad NAME=MS,..." }
+
+// The settings once `to_walking` has read the keypads. `keypads` has each one's walk to each car,
+// by its name.
+pub data Walking { keypads: Map<Text, List<Span>>, walk_ms: Span, wheelchair_walk_percent: Percent }
 
 pub spec fn knows_keypad(walking: Walking, request: Request) -> Bool {
   if request.keypad is some(name) { walking.keypads.has(name) }
@@ -46,15 +55,6 @@ pub fn Walking.to_cars(self, request: Request, cars: CarCount) -> List<Int>? {
   percent: Int = if request.wheelchairs > 0 { @wheelchair_walk_percent } else { 100 }
   walks.map(walk => (walk * percent).ceil_div(100))
 }
-
-// A keypad is AnyText because its name may start with a dash, as a basement's might.
-pub data WalkFlags {
-  keypads: List<cli.AnyText> = [],  // a keypad's walk to every car, or to each from A on
-  walk_ms: Span = 0,  // the walk for a request that names no keypad
-  wheelchair_walk_percent: Percent = usual_percent,  // of its walk, for a party with a wheelchair
-}
-
-pub WalkFlags is cli.Cli { keypads as "--keypad NAME=MS,..." }
 
 pub table BadKeypad | message: LogLine {
   bad_name          | "--keypad needs a name of 1 to 64 letters, digits and -_.: before its ="
