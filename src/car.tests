@@ -1,13 +1,20 @@
 import ./helpers { party, small }
-import ./tower { People }
 
-fn car_with(trips: [Trip], tower: Tower = small) -> Car {
+const roomy = Tower { ..small, capacity: 16 }
+
+// Adds each trip where it's cheapest. It comes with the time when its party reaches the car.
+fn car_with_walkers(walkers: [(Trip, Int)], tower: Tower) -> Car {
   var car = Car(tower)
-  for trip in trips {
-    car = (car.best_offer(trip, reaches: 0) else panic("the car has room")).car
+  for (trip, reaches) in walkers {
+    car = (car.best_offer(trip, reaches) else panic("the car has room")).car
   }
 
   car
+}
+
+// These parties are all at the car from the start.
+fn car_with(trips: [Trip], tower: Tower = small) -> Car {
+  car_with_walkers(trips.map(trip => (trip, 0)), tower)
 }
 
 // Lists each step's floor, and how many people get on or off there.
@@ -55,25 +62,14 @@ test "an offer costs the party's time, its stops and the delay to others" {
     == 3 * 2200 + 2010 + 2 * 10_000
 }
 
-// Each party goes from the lobby to floor 9, and is given as its size and when it reaches the car.
-fn car_with_walkers(parties: [(People, Int)], tower: Tower) -> Car {
-  var car = Car(tower)
-  for (people, reaches) in parties {
-    car = (car.best_offer(party(0, 9, people), reaches) else panic("the car has room")).car
-  }
-
-  car
-}
-
-const roomy = Tower { ..small, capacity: 16 }
-
 test "a party only goes ahead if it reaches the car strictly first, and still gets off in turn" {
-  expect car_with_walkers([(1, 3000), (2, 2999)], roomy).plan() == "0+2 0+1 9-1 9-2"
-  expect car_with_walkers([(1, 3000), (2, 3000)], roomy).plan() == "0+1 0+2 9-1 9-2"
+  (one, two) = (party(0, 9), party(0, 9, people: 2))
+  expect car_with_walkers([(one, 3000), (two, 2999)], roomy).plan() == "0+2 0+1 9-1 9-2"
+  expect car_with_walkers([(one, 3000), (two, 3000)], roomy).plan() == "0+1 0+2 9-1 9-2"
 }
 
 test "a party doesn't pass one who's there before it, to get ahead of one who isn't" {
-  car = car_with_walkers([(1, 3000)], roomy)
+  car = car_with_walkers([(party(0, 9), 3000)], roomy)
   route = car.route.with_trip(party(0, 9, people: 2), 1, 2, reaches: 1000) else panic("it fits")
   expect not would_jump_line(route.steps, party(0, 9), reaches: 999)
   expect would_jump_line(route.steps, party(0, 9), reaches: 1000)
@@ -81,7 +77,7 @@ test "a party doesn't pass one who's there before it, to get ahead of one who is
 
 test "a party that's going the other way only goes ahead if it reaches the car strictly first" {
   (reaches, plan) = each((999, "5+2 6-2 5+1 0-1"), (1000, "5+1 0-1 5+2 6-2"))
-  car = (Car(roomy).best_offer(party(5, 0), reaches: 1000) else panic("it's empty")).car
+  car = car_with_walkers([(party(5, 0), 1000)], roomy)
   expect car.best_offer(party(5, 6, people: 2), reaches)?.car.plan() == plan
 }
 
@@ -91,5 +87,6 @@ test "a party may be picked up at an earlier stop on the floor where another is 
 }
 
 test "a car makes another trip while a party has a long walk" {
-  expect car_with_walkers([(1, 60_000), (2, 0)], roomy).plan() == "0+2 9-2 0+1 9-1"
+  car = car_with_walkers([(party(0, 9), 60_000), (party(0, 9, people: 2), 0)], roomy)
+  expect car.plan() == "0+2 9-2 0+1 9-1"
 }

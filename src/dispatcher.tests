@@ -1,5 +1,5 @@
 import random
-import ./draws { Ask, random_asks, random_tower, random_walking }
+import ./draws { Ask, Trial, random_tower, random_trial, random_trial_in }
 import ./helpers { no_walking, small }
 import ./model { Model }
 import ./protocol { answer_text, report_text }
@@ -81,20 +81,18 @@ fn ask_both(edit dispatcher: Dispatcher, edit model: Model, ask: Ask) {
 
 test "a random crowd gets the model's answers, plans and reports" (seed: u64) {
   var rng = random.new(seed)
-  tower = random_tower(edit rng)
-  walking = random_walking(edit rng, tower)
+  Trial { tower, walking, asks } = random_trial(edit rng)
   var dispatcher = Dispatcher(tower, walking)
   var model = Model(tower, walking)
-  for ask in random_asks(edit rng, tower, walking) { ask_both(edit dispatcher, edit model, ask) }
+  for ask in asks { ask_both(edit dispatcher, edit model, ask) }
 }
 
 test "a random crowd that finds the plans full gets the model's answers too" (seed: u64) {
   var rng = random.new(seed)
   tower = Tower { ..random_tower(edit rng), cars: 1, floor_ms: 10 }
-  walking = random_walking(edit rng, tower)
+  Trial { walking, asks, .. } = random_trial_in(edit rng, tower)
   var dispatcher = Dispatcher(tower, walking)
   var model = Model(tower, walking)
-  asks = random_asks(edit rng, tower, walking)
   request = Request { time: asks[0].request.time, from: 0, to: 5, people: tower.capacity }
   for i in 0..500 {
     _ = dispatcher.answer("early-{i}", request)

@@ -50,7 +50,7 @@ pub fn random_walks(edit rng: random.Rng, tower: Tower) -> List<Int> {
 const keypad_names: List<Text> = ["east", "East", "east-2", "-1"]
 
 // It leaves out at least one of the names.
-pub fn random_walking(edit rng: random.Rng, tower: Tower) -> Walking {
+fn random_walking(edit rng: random.Rng, tower: Tower) -> Walking {
   if rng.below(4) == 0 { return no_walking() }
   var keypads = Map<Text, List<Span>>()
   for name in keypad_names[rng.below(keypad_names.size) + 1..] {
@@ -126,7 +126,7 @@ fn come_round(edit rng: random.Rng, tower: Tower, request: Request) -> Request {
 }
 
 // A crowd as the keypads send it, with retransmissions, reused ids and mistakes among it.
-pub fn random_asks(edit rng: random.Rng, tower: Tower, walking: Walking) -> List<Ask> {
+fn random_asks(edit rng: random.Rng, tower: Tower, walking: Walking) -> List<Ask> {
   var asks = List<Ask>()
   for i, trip in random_crowd(edit rng, tower) {
     // The longest ids, which may differ in just their last letter or its case.
@@ -148,4 +148,18 @@ pub fn random_asks(edit rng: random.Rng, tower: Tower, walking: Walking) -> List
   for _ in 0..5 { asks.push(copy asks[rng.below(asks.size)]) }
 
   asks
+}
+
+// A server's settings, and the crowd that's sent to it.
+pub data Trial { tower: Tower, walking: Walking, asks: List<Ask> }
+
+pub fn random_trial(edit rng: random.Rng) -> Trial {
+  tower = random_tower(edit rng)
+  random_trial_in(edit rng, tower)
+}
+
+pub fn random_trial_in(edit rng: random.Rng, tower: Tower) -> Trial {
+  walking = random_walking(edit rng, tower)
+  asks = random_asks(edit rng, tower, walking)
+  Trial { tower, walking, asks }
 }

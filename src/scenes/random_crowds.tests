@@ -2,7 +2,7 @@
 import random
 import server/scenarios
 import /src/main { ask, with_server }
-import /src/draws { line_for, random_asks, random_tower, random_walking }
+import /src/draws { Trial, line_for, random_trial }
 import /src/model { Model }
 import /src/protocol
 import /src/tower { Span, Tower }
@@ -36,9 +36,7 @@ fn flags_for(tower: Tower, walking: Walking) -> List<Text> {
 
 test "with any settings, a random crowd gets the model's replies and report" (seed: u64) {
   var rng = random.new(seed)
-  tower = random_tower(edit rng)
-  walking = random_walking(edit rng, tower)
-  asks = random_asks(edit rng, tower, walking)
+  Trial { tower, walking, asks } = random_trial(edit rng)
   with_server(flags_for(tower, walking), () => {
     var model = Model(tower, walking)
     for i, next in asks {
@@ -52,9 +50,8 @@ test "with any settings, a random crowd gets the model's replies and report" (se
 // It goes by the replies alone, so it covers any reason, wherever in the server that's given.
 test "every refusal shows in the report, unless it only repeats one that did" (seed: u64) {
   var rng = random.new(seed)
-  tower = random_tower(edit rng)
-  walking = random_walking(edit rng, tower)
-  var lines = random_asks(edit rng, tower, walking).map(next => line_for(next))
+  Trial { tower, walking, asks } = random_trial(edit rng)
+  var lines = asks.map(next => line_for(next))
   for _ in 0..8 {
     line = copy lines[rng.below(lines.size)]
     cut_short = line.first_bytes(line.size - rng.below(min(line.size, 20) + 1))
