@@ -3,6 +3,7 @@
 import random
 import ./bank { Bank }
 import ./draws { random_crowd, random_tower, random_walks, room_for }
+import ./helpers { advance_each_car }
 import ./route { Route }
 import ./step { Step }
 import ./tower { Tower }
@@ -153,11 +154,7 @@ test "the search finds what trying every allowed place does" (seed: u64) {
 data Journal { done: List<Step> = [], told: List<(Event, Int)> = [] }
 
 fn advance_and_record(edit bank: Bank, edit journals: List<Journal>, time: Int) {
-  plans = bank.cars.map(car => copy car.route.steps)
-  _ = bank.advance(time)
-  for i, plan in plans {
-    journals[i].done.extend(plan[..plan.size - bank.cars[i].route.steps.size])
-  }
+  for car, steps in advance_each_car(edit bank, time) { journals[car].done.extend(steps) }
 }
 
 fn audit(tower: Tower, take journal: Journal) {

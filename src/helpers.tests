@@ -1,3 +1,5 @@
+import ./bank { Bank }
+import ./step { Step }
 import ./tower { Floor, People, Tower }
 import ./trip { Time, Trip }
 import ./walking { WalkFlags, Walking }
@@ -22,4 +24,15 @@ pub fn no_walking() -> Walking {
 
 pub fn party(from: Floor, to: Floor, people: People = 1, time: Time = 0) -> Trip {
   Trip { time, from, to, people }
+}
+
+// Moves the bank on to `time`, and returns the steps that left each car's plan. It doesn't use what
+// `Bank.advance` returns, which doesn't say whose steps they were. The server's report is also made
+// from that list, so a check that used it would share any mistake in it.
+pub fn advance_each_car(edit bank: Bank, time: Time) -> List<List<Step>> {
+  var plans = bank.cars.map(car => copy car.route.steps)
+  _ = bank.advance(time)
+  for i, car in bank.cars { plans[i].truncate(plans[i].size - car.route.steps.size) }
+
+  plans
 }

@@ -2,6 +2,7 @@
 // which crowds.tests checks, and shares no other code with the server.
 import ./bank { Bank }
 import ./draws { Ask, room_for }
+import ./helpers { advance_each_car }
 import ./step { Step }
 import ./tower { Tower }
 import ./trip { Request, Trip }
@@ -63,11 +64,7 @@ fn Model.first_reply(edit self, ask: Ask) -> Text {
     return "refused {ask.id} too_far_behind\n"
   }
 
-  plans = @bank.cars.map(car => copy car.route.steps)
-  _ = @bank.advance(time)
-  for i, plan in plans {
-    @done.extend(plan[..plan.size - @bank.cars[i].route.steps.size])
-  }
+  for steps in advance_each_car(edit @bank, time) { @done.extend(steps) }
 
   trip = Trip { time, from, to, people, wheelchairs }
   walks = List.filled_by(@bank.cars.size, car => walk(@walking, ask.request, car))
