@@ -1,23 +1,70 @@
 # Lobby elevator assignment
 
-A UDP server that answers a keypad's request with a car's letter and the expected wait. It groups
-riders by destination, and protects those who are already waiting. Its only clock is the times in
-the requests, so a recorded morning replays in moments, and always gets the same answers.
+This program is for the engineers of an office tower, who want to try dispatch settings against
+recorded crowds. It's a UDP server that answers each keypad's request with a car's letter and the
+expected wait, and reports how long everyone waited and rode. It groups riders by destination, and
+limits how much a new party may delay those who already have a car.
 
-## Running it
+Its only clock is the times in the requests, so a recorded morning replays in moments, and gets the
+same answers whenever the settings are the same. It's proved that no car is planned over capacity,
+that nobody is delayed beyond a set allowance, and that a request that's sent twice adds its party
+once. That the cheapest car is chosen, and that the report's times are right, is only tested.
+[The last section](#whats-proved-and-whats-tested) has both lists.
+
+## A first request
+
+Build the server, and start it:
 
     stet build
-    tmp/main serve --listen 127.0.0.1:9000 --cars 6 --allowance-ms 30000
+    tmp/main serve --listen 127.0.0.1:9000
 
-Then replay a recording from another terminal. This one is made up:
+A request is a line of the form `ride ID TIME FROM TO PEOPLE`, and all times are in milliseconds.
+From another terminal, ask at 8:30 in the morning to take two people from floor 0 to floor 12:
 
-    $ examples/replay.sh 127.0.0.1 9000 < examples/morning.txt | tail -2
-    assigned floor9-2 D 6247
+    $ echo 'ride east-1 30600000 0 12 2' | examples/replay.sh 127.0.0.1 9000
+    assigned east-1 A 2000
+    totals people=2 mean_wait=2000 longest_wait=2000 mean_journey=29500 longest_delay=0 refused=0 skipped=0
+
+The reply says that they're to take car A, and can get on in two seconds. replay.sh sends each line
+that it's given and prints the reply, and then prints the server's report on everyone so far.
+
+Stop the server with Ctrl-C. It keeps nothing between runs, and each example below needs a fresh
+one. It doesn't check who is asking, and a report is larger than its request, so listen only on a
+network that you trust.
+
+## Trying settings on a recording
+
+A recording is a file with a request on each line, such as examples/morning.txt, which is made up.
+This replays it with six cars, and then with eight:
+
+    $ for cars in 6 8; do
+        tmp/main serve --listen 127.0.0.1:9001 --cars $cars > /dev/null &
+        sleep 1
+        examples/replay.sh 127.0.0.1 9001 < examples/morning.txt | tail -1
+        kill $! && wait $!
+      done
     totals people=273 mean_wait=24598 longest_wait=84303 mean_journey=60853 longest_delay=30000 refused=0 skipped=0
+    totals people=273 mean_wait=12407 longest_wait=42214 mean_journey=43833 longest_delay=27500 refused=0 skipped=0
 
-To try other settings, stop the server and start it again. It keeps nothing between runs.
-`tmp/main serve --help` lists the settings: the floors, the cars, the times for travel, doors,
-people and wheelchairs, and these.
+On this morning, two more cars cut the mean wait from about 25 seconds to about 12.
+
+## Running a fair trial
+
+One morning can rank settings by luck, since a small change alters one choice, and then many after
+it. With `--stop-penalty-ms` at 14000, 15000 and 16000, the example morning's mean waits are 21154,
+25818 and 20826. That swing is as large as the one between the two placings of the keypads below.
+
+- Compare settings over many different mornings. Repeating the same one doesn't help.
+- Sort a recording by time, as `sort -s -n -k3,3` does. If the keypads' logs are just joined, many
+  requests are `too_far_behind`, and those within the lag show waits that are too long.
+- Wait for each reply before you send the next line, as replay.sh does. Otherwise the socket may
+  drop requests, which the server never sees, so they don't show in the report.
+- Check that `refused` and `skipped` are what you expect, since the other figures leave those out.
+
+## The settings
+
+`tmp/main serve --help` lists all the settings. They give the floors, the number of cars, and the
+times for travel, doors, people and wheelchairs, as well as those in this table.
 
 | Setting | Default | What it does |
 |-|-|-|
@@ -42,22 +89,6 @@ waiting and riding time and to the penalties for stops.
 The penalty is what keeps riders to one floor together. It's also paid for the stop that picks them
 up, so a high one packs several floors' riders into one car, sooner than open a second.
 
-It doesn't check who is asking, and a report is larger than its request, so listen only on a
-network that you trust.
-
-## Running a fair trial
-
-One morning can rank settings by luck, since a small change alters one choice, and then many after
-it. With `--stop-penalty-ms` at 14000, 15000 and 16000, the example morning's mean waits are 21154,
-25818 and 20826. That swing is as large as the one between the two placings of the keypads below.
-
-- Compare settings over many different mornings. Repeating the same one doesn't help.
-- Sort a recording by time, as `sort -s -n -k3,3` does. If the keypads' logs are just joined, many
-  requests are `too_far_behind`, and those within the lag show waits that are too long.
-- Wait for each reply before you send the next line, as replay.sh does. Otherwise the socket may
-  drop requests, which the server never sees, so they don't show in the report.
-- Check that `refused` and `skipped` are what you expect, since the other figures leave those out.
-
 ## Replaying several mornings
 
 If the keypads' ids start again each night, free them after half a day:
@@ -76,15 +107,6 @@ example morning stands in for two days:
 
 If a day is skipped, as over a weekend, raise `--longest-gap-ms` too, or all that follows is
 `too_far_ahead`. 604800000 allows a week.
-
-- An id belongs to the request that last took it, whether that was given a car or refused. One
-  that's `malformed`, `id_reused` or `full`, or is refused for its TIME, takes no id.
-- A request whose TIME is at least the setting later than that one's finds the id free. The clock
-  makes no difference. It's a new request, which takes the id, and counts toward the million.
-- The earlier party's ride goes on, and stays in the report. A late copy of its request still gets
-  the answer that it did, and adds nobody.
-- A request that's refused for something else, such as its floors, takes its id even if its TIME is
-  also mistyped far ahead. That id then isn't free until the setting has passed from that time.
 
 ## Walking to the cars
 
@@ -125,12 +147,9 @@ Each datagram is one line of text, of up to 512 bytes. All times are in millisec
 | `ride ID TIME FROM TO PEOPLE [WHEELCHAIRS] [@NAME]` | `assigned ID CAR WAIT` or `refused ID REASON` |
 | `report` | `totals people=… mean_wait=… longest_wait=… mean_journey=… longest_delay=… refused=… skipped=…` |
 
-- ID is unique to the request, unless `--reuse-ids-after-ms` has freed it, or the request corrects
-  a TIME that was refused. It has up to 64 letters, digits and `-_.:`. A keypad that hears nothing
-  sends the same line again, and gets the same answer, even if that was a refusal. With another
-  time, trip or keypad, or with a keypad added or left off, it's a different request.
-- TIME is from 0 to 10^15, counted from midnight, 1970 or anything else. The clock never goes back,
-  so restart the server before an earlier recording.
+- ID names the request, as [Ids and retransmissions](#ids-and-retransmissions) describes.
+- TIME is from 0 to 10^15, counted from midnight, 1970 or anything else.
+- FROM and TO are the floors where the party gets on and off.
 - WHEELCHAIRS is how many of the PEOPLE use one.
 - NAME is the keypad that it's sent from. It has the form of an id, its case matters, and it may be
   used from any floor.
@@ -152,12 +171,36 @@ Each datagram is one line of text, of up to 512 bytes. All times are in millisec
 | `busy` | Every car's plan is full, at about 500 parties. Ask later, with a new id |
 | `full` | The server has answered a million requests, which take 190 to 260 MB. Restart it |
 
-A request that's `bad_time`, `too_far_ahead` or `too_far_behind` is *refused for its TIME*. It
-leaves its id as it was, so a corrected request may use that id at once. It still counts toward the
-million, and its copies still get its refusal.
+### Ids and retransmissions
 
-The clock starts with the first request that's given a car. The server can't know which times are
-mistakes, so `too_far_ahead` and `too_far_behind` have limits:
+An id has up to 64 letters, digits and `-_.:`. Give each request its own.
+
+A keypad that hears nothing sends its request again. A line with the same id, numbers and keypad as
+an earlier one is a *retransmission*, however the numbers are written. One that adds a keypad, or
+leaves it off, is a different request.
+
+- A retransmission gets its first answer, whether that was a car or a refusal, and adds nobody. That
+  holds however late it comes, even if its pickup has since been put back or its id taken again.
+- Any other request needs an id that's free, or it's `id_reused`. It then takes the id, whether it's
+  given a car or refused, apart from the next two cases.
+- A line that's `malformed`, `id_reused` or `full` takes no id, and isn't remembered.
+- A request that's `bad_time`, `too_far_ahead` or `too_far_behind` is *refused for its TIME*. It
+  leaves its id as it was, so a corrected request may use that id at once. It still counts toward
+  the server's million requests, and its copies still get its refusal.
+- By default, an id that's taken is never free again. With `--reuse-ids-after-ms`, it's free for a
+  request whose TIME is at least that much later than that of the request that last took it. The
+  clock makes no difference. The later request is a new one, and counts toward the million. The
+  earlier party's ride goes on, and stays in the report.
+- A request that's refused for something else, such as its floors, takes its id even if its TIME is
+  also mistyped far ahead. That id then isn't free until the setting has passed from that time.
+
+### The clock
+
+The clock starts with the first request that's given a car, and moves on with the requests' times.
+It never goes back, so restart the server before an earlier recording. A request whose time is
+before the clock, but within the lag, is planned from the clock.
+
+The server can't know which times are mistakes, so `too_far_ahead` and `too_far_behind` have limits:
 - A wrong first time is still believed, and so is a wrong time within the lag or the gap.
 - After one that's ahead of the real time, those that follow may be `too_far_behind` until a
   restart, and any that are within the lag show long waits. If a first time is more than the gap too
@@ -167,10 +210,12 @@ mistakes, so `too_far_ahead` and `too_far_behind` have limits:
 
 ## What's proved, and what's tested
 
-The rules below are proved for all settings and requests. In them, a request is *new* if it isn't
+`stet prove --thorough` checks the proofs, and `stet test --thorough --scripts` runs the tests.
+
+The next two lists are proved for all settings and requests. In them, a request is *new* if it isn't
 a retransmission, and its id was never taken or is free again.
 
-The plans:
+These rules are about the cars' plans:
 - No car is planned over capacity at any point, counting each wheelchair's places.
 - No pickup or dropoff is planned later than it first was, plus the allowance, even when a car
   is held for someone.
@@ -189,7 +234,7 @@ The plans:
 - No request cancels anybody's ride, or changes the times that their allowance counts from. A pickup
   or a dropoff stays in its plan until it's less than the doors' opening time away.
 
-The answers:
+These rules are about the answers:
 - A new request gets a car unless it makes no sense, its keypad wasn't set, it's too far ahead or
   behind, every car's plan is full, or a million have been answered. The reason that it's refused
   for is true of it.
@@ -222,25 +267,25 @@ The answers:
 The proofs don't cover receiving a datagram, reading its text, writing a reply's text (including the
 car's letter), or the library that holds the state between requests.
 
-Only tested:
-- That the cheapest of the choices is taken, that a party does go ahead where it may and that's
-  cheapest, and the order of getting off. Random crowds are compared with a plain search, and what
-  the cars go on to do is audited against the rules.
-- That riders are grouped by destination, on a few crowds.
-- Whether a party finds the doors still held after a stop's last person, or has them reopened.
-- That with no walks set, the replies are those of a server that knew nothing of walks, and likewise
-  without `--reuse-ids-after-ms`.
-- The report's waits, journeys and delays, and which flaw is named when there are several. Random
-  crowds with retransmissions, mistakes, late requests and full plans are compared with a model.
-- That a `malformed` line counts just once, and changes nothing else. The report's `refused` and
+The rest is only tested:
+- The cheapest of the choices is taken, a party does go ahead where it may and that's cheapest, and
+  parties get off in order. Random crowds are compared with a plain search, and what the cars go on
+  to do is audited against the rules.
+- Riders are grouped by destination. This is tried on a few crowds.
+- A party that comes after a stop's last person finds the doors still held, or has them reopened.
+- The report's waits, journeys and delays are right, and so is the flaw that's named when there are
+  several. Random crowds with retransmissions, mistakes, late requests and full plans are compared
+  with a model.
+- A `malformed` line counts just once, and changes nothing else. The report's `refused` and
   `skipped` are compared with a count of the replies that random crowds get.
-- The text of the datagrams, that the flags become the settings, and that the cars start empty at
-  the lobby. Random crowds and settings go through main, and are compared with the same model.
-- The socket, including keypads that ask at once, and datagrams that are empty or too long.
-- That a bad keypad, or a gap, a lag, a time for reusing ids, a wheelchair's places, a walk or its
-  percentage out of range, stops the server from starting.
-- The built server at its limits: 26 full plans, one car's slowest searches, and a million requests,
-  with an id each, all with the same one, or nearly all refused for their times.
+- The datagrams are read and written as described, the flags become the settings, and the cars start
+  empty at the lobby. Random crowds and settings go through main, and are compared with the same
+  model.
+- The socket copes with keypads that ask at once, and with datagrams that are empty or too long.
+- A bad keypad stops the server from starting. So does a gap, a lag, a time for reusing ids, a
+  wheelchair's places, a walk or its percentage that's out of range.
+- The built server works at its limits: 26 full plans, one car's slowest searches, and a million
+  requests, with an id each, all with the same one, or nearly all refused for their times.
 
 Arithmetic is checked for overflow at run time. If a request did hit a bug like that, it would be
 logged, get no reply and change nothing.

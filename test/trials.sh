@@ -1,10 +1,22 @@
 #!/bin/bash
-# Repeats README.md's trials of settings on the example morning.
+# Repeats README.md's first request, and its trials of settings on the example morning.
 source "$(dirname "$0")/helpers.sh"
 
-begin_trial "the default settings"
+begin_trial "a first request"
+echo 'ride east-1 30600000 0 12 2' | replay
+expect_replies << END
+assigned east-1 A 2000
+totals people=2 mean_wait=2000 longest_wait=2000 mean_journey=29500 longest_delay=0 refused=0 skipped=0
+END
+
+begin_trial "the default six cars"
 replay < "$morning"
+expect_figures people=273 mean_wait=24598 longest_wait=84303 mean_journey=60853
 cp replies usual
+
+begin_trial "eight cars" --cars 8
+replay < "$morning"
+expect_figures people=273 mean_wait=12407 longest_wait=42214 mean_journey=43833
 
 for penalty_and_wait in "14000 21154" "15000 25818" "16000 20826"; do
   read -r penalty mean_wait <<< "$penalty_and_wait"
