@@ -21,31 +21,23 @@
 11. Every refusal shows in the report, under `refused` or `skipped`.
 
 ## Other rules
-- Boarding times, the cost of a choice and the report count people, and not places.
-- A wheelchair's extra time applies to getting off as well as on.
-- A party that needs more places than a car has is refused, and isn't split.
-- A party that shares a car doesn't make it pass a planned stop, even if that would be cheaper.
-- A request whose time is before the clock, but within the lag, is planned from the clock. Its wait
-  still counts from its own time.
-- A request that's refused as making no sense doesn't move the clock, or start it. One that's `busy`
-  does move it.
-- A request's id is looked at before anything else about it, by its time as it was sent. So one
-  that's too early for its id is `id_reused`, even if it's also `bad_time` or `too_far_behind`, or
-  the server is `full`. `full` is named before any other reason.
-- `no_such_keypad` is named after `party_too_large` and before `too_far_ahead` and `too_far_behind`,
-  and doesn't move or start the clock. An `@` word that isn't last, or has no well-formed name, is
-  `malformed`.
 - A datagram that's too long, or isn't one of the two commands, gets no reply.
+- An `@` word that isn't last, or has no well-formed name, is `malformed`.
+- Of several reasons to refuse a request, the first of these is named: `malformed`, `id_reused`,
+  `full`, `bad_time`, `no_such_floor`, `same_floor`, `bad_party`, `party_too_large`,
+  `no_such_keypad`, `too_far_ahead` or `too_far_behind`, and `busy`. So whether an id is free goes
+  by the time as it was sent, even if that's a bad one.
+- Of the refusals, only `busy` moves the clock.
+- Boarding times, the cost of a choice and the report count people, and not places or parties.
+- The report rounds its means down, and takes unfinished rides as they're now planned.
+- A wheelchair's extra time applies to getting off as well as on.
 - A tie goes to the earliest letter, and then to the earliest place in that car's plan.
-- At a stop, people get off and then get on, each in the order that they asked, unless a party is
-  put ahead because it reaches the car first. Which way they're going makes no difference. A new
-  party may still fill a gap in an earlier trip than that of a party that asked before it.
+- At a stop, people get off before others get on, and in the order that they asked.
 - A party that's put ahead of another, in a car that's empty, may be taken to its floor while the
-  other is still walking.
+  other is still walking. A new party may also fill a space in an earlier trip than that of a party
+  that asked before it.
 - A car with people in it only takes on those who are going its way.
 - A party walks in while the doors are held, and has them reopened if they're closing.
 - Cars travel at a constant speed. A moving one can be stopped at the next floor that it reaches.
-- A pickup or a dropoff can't be put off or passed once it's less than the doors' opening time away,
-  even at doors that are held open.
-- The report counts people and not parties, rounds its means down, and takes unfinished rides as
-  they're now planned. Its `refused` counts requests, and its `skipped` counts replies.
+- A dropoff, like a pickup, can't be put off or passed once it's less than the doors' opening time
+  away. That holds for both even at doors that are held open.
