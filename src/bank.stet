@@ -138,6 +138,8 @@ pub fn Bank.assign(edit self, trip: Trip, walks: [Int]) -> Assignment? {
   }
 
   Offer { car, pickup, dropoff, .. } = try best
+
+  // The pickup isn't in the past, since the car starts from the clock and its steps are in order.
   proof route.plans_nothing_before(car.route, @clock, pickup)
   proof rules.adds_its_people(@cars[best_car].route.steps, car.route.steps, trip, pickup, dropoff)
   wait = car.route.steps[pickup].at - trip.time

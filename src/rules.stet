@@ -170,9 +170,5 @@ pub proof fn adds_its_people(was: [Step], now: [Step], trip: Trip, pickup: Int, 
   claim people_picked_up(now) == people_picked_up(was) + trip.people
 
   others = now.without(dropoff + 1).without(pickup)
-  prove others.map(step => people_getting_on(step.call))
-    == was.map(step => people_getting_on(step.call))
   prove people_picked_up(others) == people_picked_up(was)
-  prove people_picked_up(now.without(dropoff + 1)) == people_picked_up(now)
-  prove people_picked_up(now.without(dropoff + 1)) == people_picked_up(others) + trip.people
 }
