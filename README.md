@@ -191,8 +191,8 @@ leaves it off, is a different request.
   request whose TIME is at least that much later than that of the request that last took it. The
   clock makes no difference. The later request is a new one, and counts toward the million. The
   earlier party's ride goes on, and stays in the report.
-- A request that's refused for something else, such as its floors, takes its id even if its TIME is
-  also mistyped far ahead. That id then isn't free until the setting has passed from that time.
+- A request whose TIME is mistyped far ahead still takes its id if it's refused for another mistake,
+  such as its floors. That id then isn't free until the setting has passed from that time.
 
 ### The clock
 
